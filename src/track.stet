@@ -1,0 +1,84 @@
+// Follows one molecule at one pocket, and decides when its visits begin and end.
+import ./route { Gates, Route }
+
+pub type Frame = Int where it >= 0
+
+// Where a molecule is in one frame. One that holds both kinds of contact is at the inner ones.
+pub type Place = outside | surrounding(Gates) | inner
+
+// What's known of a visit while it's going on.
+pub data Stay {
+  began: Frame,
+  entry: Route,
+  rattles: Int,  // The times that it left the inner contacts and came back.
+}
+
+pub data Departure { stay: Stay, exit: Route }
+
+pub type Track =
+  | unseen  // The run has no earlier frame.
+  | away
+  | approaching(Route)
+  | inside(Stay)
+  | rattling(Stay, Route)  // The route is the way out, unless the molecule turns back.
+
+pub fn Track.stay(self) -> Stay? {
+  match self {
+    :unseen | :away | :approaching(_) => none
+    :inside(stay) | :rattling(stay, _) => stay
+  }
+}
+
+// Takes the molecule's place in a new frame, and returns the departure if that ends a visit.
+pub fn Track.move(edit self, frame: Frame, place: Place) -> Departure? {
+  // A visit begins on reaching the inner contacts, and in no other way.
+  claim if (old self).stay() is none {
+    if place is :inner {
+      @stay() is some(stay) and stay.began == frame and stay.rattles == 0
+    } else {
+      @stay() is none
+    }
+  }
+
+  // It goes on, as the same visit, for as long as the molecule holds any of the pocket's contacts.
+  claim if (old self).stay() is some(before) and place is not :outside {
+    @stay() is some(stay) and stay.began == before.began and stay.entry == before.entry
+  }
+
+  // It's reported when the molecule holds none, and then it's over.
+  claim (result is not none) == ((old self).stay() is not none and place is :outside)
+  claim if result is some(departure) { (old self).stay() == departure.stay }
+  claim (self is :away) == (place is :outside)
+  claim (self is :inside(_)) == (place is :inner)
+
+  match place {
+    :outside => match replace(edit self, :away) {
+      :unseen | :away | :approaching(_) => {}
+      :inside(stay) => return Departure { stay, exit: :direct }
+      :rattling(stay, exit) => return Departure { stay, exit }
+    }
+    :surrounding(gates) => self = @in_surroundings(gates)
+    :inner => self = :inside(@stay_on_reaching_inner(frame))
+  }
+
+  none
+}
+
+fn Track.in_surroundings(self, gates: Gates) -> Track {
+  match self {
+    :unseen | :away => :approaching(Route.direct.extended(gates))
+    :approaching(entry) => :approaching(entry.extended(gates))
+    :inside(stay) => :rattling(stay, Route.direct.extended(gates))
+    :rattling(stay, exit) => :rattling(stay, exit.extended(gates))
+  }
+}
+
+fn Track.stay_on_reaching_inner(self, frame: Frame) -> Stay {
+  match self {
+    :unseen => Stay { began: frame, entry: :unknown, rattles: 0 }
+    :away => Stay { began: frame, entry: :direct, rattles: 0 }
+    :approaching(entry) => Stay { began: frame, entry, rattles: 0 }
+    :inside(stay) => stay
+    :rattling(stay, _) => Stay { ..stay, rattles: stay.rattles + 1 }
+  }
+}
