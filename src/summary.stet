@@ -1,0 +1,110 @@
+// Adds up one pocket's visits, and writes its part of the report.
+import unicode
+import ./lengths { Lengths }
+import ./occupancy { Visit }
+
+// How many rows to show of a list that may be long.
+pub type Top = Int where it >= 1, "has to be at least 1"
+
+// Only a whole visit's length is known. The others were at least as long as what was seen of them,
+// so they're kept apart.
+table Kind   | title: Str {
+  whole      | "whole visits"
+  from_start | "inside from the start"
+  unfinished | "unfinished"
+}
+
+fn kind_of(visit: Visit) -> Kind {
+  // Nothing that's unfinished is counted among the departures.
+  claim (result is :unfinished) == (visit.ending is :unfinished)
+
+  if visit.ending is :unfinished { return :unfinished }
+  if visit.stay.entry is :unknown { :from_start } else { :whole }
+}
+
+data Stays { lengths: Lengths = Lengths(), rattles: Int = 0 }
+
+pub type Summary {
+  top: Top,
+  stays: Map<Kind, Stays> = Map(),
+  routes_in: Map<Text, Int> = Map(),
+  routes_out: Map<Text, Int> = Map(),
+  unfinished: List<Visit> = [],
+}
+
+pub fn Summary.new(top: Top) -> Summary { Summary { top } }
+
+pub fn Summary.add(edit self, visit: Visit) {
+  edit stays = @stays.get_or_insert(kind_of(visit), Stays {})
+  stays.lengths.add(visit.frames())
+  stays.rattles += visit.stay.rattles
+  @routes_in.increment(visit.stay.entry.label())
+  match visit.ending {
+    :departed(exit) => @routes_out.increment(exit.label())
+    :unfinished => @unfinished.push(visit)
+  }
+}
+
+pub fn Summary.text(self) -> Text {
+  departures = @routes_out.values().sum()
+  visits = departures + @unfinished.size
+  if visits == 0 { return "no visits\n" }
+
+  sections = [
+    "{visits.with_noun("visit", "visits")}, {departures} departed, {@unfinished.size} unfinished\n",
+    @stays_section(),
+    routes_section("Route in", @routes_in, @top),
+    routes_section("Route out", @routes_out, @top),
+    @unfinished_section(),
+  ]
+
+  sections.filter(section => not section.is_empty()).join("\n")
+}
+
+fn Summary.stays_section(self) -> Text {
+  rows = Kind.all.filter_map(kind => {
+    stays = try @stays.get(kind)
+    found = try stays.lengths.statistics()
+    row: List<Text> = [
+      kind.title,
+      "{stays.lengths.count()}",
+      "{found.shortest}",
+      found.median,
+      found.mean,
+      "{found.longest}",
+      "{stays.rattles}",
+    ]
+
+    row
+  })
+
+  section(["Stay, in frames", "visits", "shortest", "median", "mean", "longest", "rattles"], rows)
+}
+
+fn routes_section(title: Str, counts: Map<Text, Int>, top: Top) -> Text {
+  var routes = counts.entry_list()
+  routes.sort_by(route => (-route.value, route.key[..]))
+  var rows: List<List<Text>> = routes.first_items(top).map(route => [route.key, "{route.value}"])
+  if routes.size > top {
+    others = routes[top..]
+    label = others.size.with_noun("other route", "other routes")
+    rows.push([label, "{others.sum(route => route.value)}"])
+  }
+
+  section([title, "visits"], rows)
+}
+
+fn Summary.unfinished_section(self) -> Text {
+  rows: List<List<Text>> =
+    @unfinished.map(visit => [visit.molecule, "{visit.stay.began}", "{visit.frames()}"])
+  section(["Unfinished", "began", "frames so far"], rows)
+}
+
+// Returns an indented table whose first column is a label, or nothing if it has no rows.
+fn section(take heading: List<Text>, take rows: List<List<Text>>) -> Text {
+  if rows.is_empty() { return "" }
+  alignments =
+    List.filled_by(heading.size, column => if column == 0 { unicode.Align.left } else { :right })
+  rows.insert(0, heading)
+  unicode.format_table(rows, alignments).lines().map(line => "  {line}\n").join("")
+}

@@ -1,0 +1,40 @@
+import ./occupancy { Ending }
+import ./route { Route }
+import ./track { Frame, Stay }
+
+fn by(gate: Str) -> Route { :through(first: gate, last: gate) }
+
+fn visit_of(molecule: Str, began: Frame, until: Frame, entry: Route, ending: Ending) -> Visit {
+  Visit { pocket: "P", molecule, stay: Stay { began, entry, rattles: 1 }, until, ending }
+}
+
+test "a pocket that nothing visited" { expect Summary(10).text() == "no visits\n" }
+
+test "visits that weren't seen whole are kept apart, and rare routes are added up" {
+  var summary = Summary(2)
+  summary.add(visit_of("A", 0, 5, :unknown, :departed(exit: by("8"))))
+  summary.add(visit_of("A", 10, 20, by("7"), :departed(exit: by("7"))))
+  summary.add(visit_of("B", 20, 23, by("7"), :departed(exit: by("8"))))
+  summary.add(visit_of("C", 30, 99, by("9"), :unfinished))
+  expect summary.text() == """
+    4 visits, 3 departed, 1 unfinished
+
+      Stay, in frames        visits  shortest  median  mean  longest  rattles
+      whole visits                2         3     6.5   6.5       10        2
+      inside from the start       1         5     5.0   5.0        5        1
+      unfinished                  1        69    69.0  69.0       69        1
+
+      Route in       visits
+      7                   2
+      (unknown)           1
+      1 other route       1
+
+      Route out  visits
+      8               2
+      7               1
+
+      Unfinished  began  frames so far
+      C              30             69
+
+    """
+}
