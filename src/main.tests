@@ -1,0 +1,98 @@
+// These tests run the real main on a simulated machine.
+import server/scenarios { CommandResult, run_command, write_file }
+
+const one_pocket = "pocket P\ninner 1 2\nsurrounding 7 8\n"
+
+fn with_tool(scene: fn()) {
+  scenarios.run(main, autostart: false, files: [("pockets", one_pocket)], scene)
+}
+
+// In a log, a comma stands for the end of a line.
+fn run_on(log: Str) -> CommandResult {
+  write_file("a", log.replace(",", "\n"))
+  run_command("pockets a")
+}
+
+fn refusal(message: Str) -> CommandResult {
+  CommandResult { exit_code: 1, stderr: "visits: {message}\n" }
+}
+
+test "a visit with a rattle, from standard input" with scenarios {
+  log = "start 0\n2 A + 7\n3 A + 1\n4 A - 1\n5 A + 2\n5 A - 7\n7 A + 8\n7 A - 2\n9 A - 8\nend 20"
+  with_tool(() => {
+    expect run_command("pockets -", input: log) == CommandResult {
+      stdout: """
+        Frames 0 to 20
+
+        Pocket P: 1 visit, 1 departed, 0 unfinished
+
+          Stay, in frames  visits  shortest  median  mean  longest  rattles
+          whole visits          1         6     6.0   6.0        6        1
+
+          Route in  visits
+          7              1
+
+          Route out  visits
+          8               1
+
+        """,
+    }
+  })
+}
+
+test "a crash in the middle of a frame or a line isn't a departure" with scenarios {
+  with_tool(() => {
+    // The whole frame would have been "15 A - 1" and "15 A + 2".
+    for rest in ["", "1", "15 A +", "16 A + 7", "end 1", "\0\0"] {
+      outcome = run_on("start 0,1 A + 1,15 A - 1,{rest}")
+      expect outcome.exit_code == 0
+      expect outcome.stdout == run_on("start 0,1 A + 1,end 14,").stdout
+      expect outcome.stdout.contains("1 visit, 0 departed, 1 unfinished")
+      expect outcome.stderr
+        == "visits: warning: a has no `end` line, so frame 15 may be incomplete and is left out\n"
+    }
+  })
+}
+
+test "a departure in the last frame of a whole log counts" with scenarios {
+  with_tool(() => {
+    expect run_on("start 0,1 A + 1,15 A - 1,end 15,").stdout.contains("1 departed, 0 unfinished")
+  })
+}
+
+test "a byte-order mark, comments and CR LF are accepted" with scenarios {
+  with_tool(() => {
+    expect run_on("\u{feff}# run 1\r,\r,start 0\r,1 A + 1\r,end 5\r,# done")
+      == run_on("start 0,1 A + 1,end 5,")
+  })
+}
+
+test "a damaged log is refused" with scenarios {
+  with_tool(() => {
+    no_start = refusal("a:1: a log has to begin with a whole line `start FRAME`")
+    expect run_on("") == refusal("a: the log is empty")
+    expect run_on("1 A + 1,") == no_start
+    expect run_on("start 5") == no_start
+    expect run_on("start 5,5 A + 1,") == refusal("the run has no complete frame")
+    expect run_on("start 5,4 A + 1,") == refusal("a:2: frame 4 comes after frame 5")
+    expect run_on("start 5,8 A + 99,end 7,") == refusal("a:3: frame 7 comes after frame 8")
+    expect run_on("start 5,6 A + x,") == refusal("a:2: a part has to be a whole number")
+    expect run_on("start 5,6 A - 1,") == refusal("a:2: A doesn't hold a contact with part 1")
+    expect run_on("start 5,6 A + 1,7 A + 1,")
+      == refusal("a:3: A already holds a contact with part 1")
+    expect run_on("start 5,end 6,7 A + 1") == refusal("a:3: this line comes after `end`")
+    expect run_on("start 5,start 6,") == refusal("a:2: each restart needs a log of its own")
+  })
+}
+
+test "mistakes in the pockets and on the command line" with scenarios {
+  with_tool(() => {
+    write_file("bad", "pocket P\ninner x\n")
+    expect run_command("bad -") == refusal("bad:2: x isn't the number of a part")
+    expect run_command("pockets x")
+      == CommandResult { exit_code: 2, stderr: "visits: \"x\": no such file or folder\n" }
+    expect run_command("pockets").exit_code == 2
+    expect run_command("pockets - --top 0").exit_code == 2
+    expect run_command("--help").stdout.contains("usage")
+  })
+}

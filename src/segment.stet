@@ -1,0 +1,76 @@
+// Reads one log, a line at a time, and feeds the frames that are known to be complete to a survey.
+import ./log_line { Change }
+import ./occupancy { Visit }
+import ./survey { Survey }
+import ./track { Frame }
+
+pub data Mistake { message: Text }
+
+pub type Segment {
+  // The log has all of the frames before this one. A frame is only known to be complete once a
+  // later line follows it, since a crash can stop the log between two changes in one frame.
+  pub readonly complete_until: Frame,
+  pub readonly has_ended: Bool = false,
+}
+
+pub fn Segment.new(start: Frame) -> Segment { Segment { complete_until: start } }
+
+// Returns the frame on a log's `start` line, or none for a blank line above it.
+pub fn read_start(text: [u8]) -> Frame? {
+  no_start = Mistake { message: "a log has to begin with a whole line `start FRAME`" }
+  line = log_line.parse(text.strip_prefix("\u{feff}") else text) catch _ { fail no_start }
+  match line {
+    :blank => none
+    :start(frame) if text.ends_with("\n") => frame
+    else => fail no_start
+  }
+}
+
+// Takes a line that's below the `start` line, with its line ending if it has one.
+pub fn Segment.add_line(edit self, text: [u8], edit survey: Survey, edit visits: List<Visit>) {
+  if not text.ends_with("\n") and not @has_ended and not @is_valid_end(text) {
+    return  // A crash cut this line short, so it may say anything.
+  }
+
+  line = log_line.parse(text) catch e { fail Mistake { message: e.message } }
+  if @has_ended and line is not :blank { fail Mistake { message: "this line comes after `end`" } }
+  match line {
+    :blank => {}
+    :start(_) => fail Mistake { message: "each restart needs a log of its own" }
+    :change(change) => {
+      @reach(change.frame)
+      survey.advance_to(@complete_until, edit visits)
+      apply(change, edit survey)
+    }
+    :end(frame) => {
+      @reach(frame)
+      @complete_until = frame + 1
+      @has_ended = true
+      survey.advance_to(@complete_until, edit visits)
+    }
+  }
+}
+
+fn Segment.is_valid_end(self, text: [u8]) -> Bool {
+  line = log_line.parse(text) catch _ { return false }
+  line is :end(frame) and frame >= @complete_until
+}
+
+fn Segment.reach(edit self, frame: Frame) {
+  if frame < @complete_until {
+    fail Mistake { message: "frame {frame} comes after frame {@complete_until}" }
+  }
+
+  @complete_until = frame
+}
+
+fn apply(change: Change, edit survey: Survey) {
+  survey.change_contact(change.molecule, change.part, change.is_formed) catch e {
+    state = match e {
+      :already_formed => "already holds"
+      :not_formed => "doesn't hold"
+    }
+
+    fail Mistake { message: "{change.molecule} {state} a contact with part {change.part}" }
+  }
+}
