@@ -26,6 +26,11 @@ pub fn Contacts.remove(edit self, molecule: Str, part: Part) {
   @changed.add(molecule)
 }
 
+pub fn Contacts.remove_all(edit self) {
+  for molecule, _ in @held { @changed.add(molecule) }
+  @held.clear()
+}
+
 // Returns the places of the molecules that may have moved. Call it once a frame is complete, since
 // a molecule that trades one contact for another within a frame hasn't left.
 pub fn Contacts.take_moves(edit self) -> Map<Text, Place> {

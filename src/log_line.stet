@@ -7,7 +7,11 @@ pub type LoggedFrame = Frame where it < Int.max_value()
 
 pub data Change { frame: LoggedFrame, molecule: Str, part: Part, is_formed: Bool }
 
-pub type Line = blank | start(LoggedFrame) | change(Change) | end(LoggedFrame)
+// A log that begins with `start` lists the contacts that are held in its first frame. One that
+// begins with `resume` carries them over from the frame before.
+pub data Header { frame: LoggedFrame, keeps_contacts: Bool }
+
+pub type Line = blank | header(Header) | change(Change) | end(LoggedFrame)
 
 pub table Malformed | message: Str {
   not_utf8          | "the line isn't UTF-8"
@@ -23,7 +27,8 @@ pub fn parse(line: [u8]) -> Line {
   second = words.next() else fail Malformed.bad_shape
   sign = words.next() else {
     return match first {
-      "start" => :start(parse_frame(second))
+      "start" => :header(Header { frame: parse_frame(second), keeps_contacts: false })
+      "resume" => :header(Header { frame: parse_frame(second), keeps_contacts: true })
       "end" => :end(parse_frame(second))
       else => fail Malformed.bad_shape
     }
@@ -46,7 +51,8 @@ fn parse_frame(word: Str) -> LoggedFrame {
 
 test "each kind of line is read" {
   expect parse("  # a comment") == :blank
-  expect parse("start 0") == :start(0)
+  expect parse("start 0") == :header(Header { frame: 0, keeps_contacts: false })
+  expect parse("resume 5") == :header(Header { frame: 5, keeps_contacts: true })
   expect parse("end 9223372036854775806") == :end(9223372036854775806)
   expect parse("12\tBEN1 + 189  # Asp")
     == :change(Change { frame: 12, molecule: "BEN1", part: 189, is_formed: true })

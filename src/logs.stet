@@ -1,8 +1,9 @@
-// Reads a run's log from its file, and holds only one line of it at a time.
+// Reads a run's logs from their files, a line at a time, and joins them at the restarts.
 import cli
 import io
 import streams
 import system
+import ./log_line { Header }
 import ./occupancy { Visit }
 import ./pocket { Pocket }
 import ./segment { Segment }
@@ -12,21 +13,25 @@ import ./track { Frame }
 // The input can't be trusted to give a right answer. The message says where and why.
 pub data BadInput { message: Text }
 
-// What the logs covered, with `until` just past the last frame.
-pub data Coverage { first: Frame, until: Frame, warnings: List<Text> }
+pub type Files = List<cli.FileOrDash>
+  where it.size > 0, "has to name at least one log",
+    it.count(file => file.file() is none) <= 1, "can only name standard input once"
 
-// A log that has been read as far as its `start` line.
-unique type Log { name: Text, reader: io.Reader, lines: streams.LineReader, start: Frame }
+// What the logs covered, with `until` just past the last frame.
+pub data Coverage { first: Frame, until: Frame, replaced_frames: i128, warnings: List<Text> }
+
+// A log that has been read as far as its header.
+unique type Log { name: Text, reader: io.Reader, lines: streams.LineReader, header: Header }
 
 fn open_log(file: cli.FileOrDash) -> Log {
   name = if file.file() is none { "standard input" } else { file.text() }
   var reader = io.reader_or_stdin(file.path()), lines = streams.LineReader.new(system.no_limit)
   while next_line(edit lines, edit reader) {
-    found = segment.read_start(lines.line_with_ending()) catch e {
-      fail BadInput { message: "{name}:{lines.number}: {e.message}" }
+    found = segment.read_header(lines.line_with_ending()) catch e {
+      fail mistake_at(name, lines, e)
     }
 
-    if found is some(start) { return Log { name, reader, lines, start } }
+    if found is some(header) { return Log { name, reader, lines, header } }
   }
 
   fail BadInput { message: "{name}: the log is empty" }
@@ -37,16 +42,26 @@ fn next_line(edit lines: streams.LineReader, edit reader: io.Reader) -> Bool {
 }
 
 // Passes each visit to `report` as it ends, and then the unfinished ones.
-pub fn read_run(
-  pockets: [Pocket],
-  file: cli.FileOrDash,
-  report: fn(Visit) fails io.Error,
-) -> Coverage {
-  var log = open_log(file), run = Survey(pockets, log.start), warnings = List<Text>()
-  part = read_log(edit log, edit run, report)
-  if not part.has_ended {
+pub fn read_run(pockets: [Pocket], files: Files, report: fn(Visit) fails io.Error) -> Coverage {
+  var log = open_log(files[0]), run = Survey(pockets, log.header.frame)
+  var replaced_frames: i128 = 0, warnings = List<Text>()
+
+  // A log can't be read until the next one's header has said which of its frames count.
+  for file in files[1..] {
+    restart = open_log(file)
+    check_order(log, restart)
+    if restart.header.frame == log.header.frame {
+      warnings.push("{restart.name} replaces all of {log.name}, as it begins at the same frame")
+    }
+
+    replaced_frames += read_log(edit log, restart.header.frame, edit run, report).replaced_frames()
+    check_no_gap(log, restart, run.open_frame)
+    log = restart
+  }
+
+  if not read_log(edit log, none, edit run, report).has_ended {
     warnings.push(
-      "{log.name} has no `end` line, so frame {part.complete_until} may be incomplete and is left out"
+      "{log.name} has no `end` line, so frame {run.open_frame} may be incomplete and is left out"
     )
   }
 
@@ -55,14 +70,40 @@ pub fn read_run(
   }
 
   for visit in run.unfinished() { report(visit) }
-  Coverage { first: run.first_frame, until: run.open_frame, warnings }
+  Coverage { first: run.first_frame, until: run.open_frame, replaced_frames, warnings }
 }
 
-fn read_log(edit log: Log, edit run: Survey, report: fn(Visit) fails io.Error) -> Segment {
-  var part = Segment(log.start), visits = List<Visit>()
+fn check_order(log: Log, restart: Log) {
+  if restart.header.frame >= log.header.frame { return }
+  fail BadInput {
+    message: "{restart.name} begins at frame {restart.header.frame}, before {log.name} does. "
+      + "Give the logs in the order that they were run",
+  }
+}
+
+// Anything could have happened in a missing frame, so no visit can be followed across one.
+fn check_no_gap(log: Log, restart: Log, counted_until: Frame) {
+  if counted_until == restart.header.frame { return }
+  fail BadInput {
+    message: "frames {counted_until} to {restart.header.frame - 1} are missing "
+      + "between {log.name} and {restart.name}",
+  }
+}
+
+fn read_log(
+  edit log: Log,
+  cut: Frame?,
+  edit run: Survey,
+  report: fn(Visit) fails io.Error,
+) -> Segment {
+  var part = Segment.begin(log.header, cut, edit run) catch e {
+    fail mistake_at(log.name, log.lines, e)
+  }
+
+  var visits = List<Visit>()
   while next_line(edit log.lines, edit log.reader) {
     part.add_line(log.lines.line_with_ending(), edit run, edit visits) catch e {
-      fail BadInput { message: "{log.name}:{log.lines.number}: {e.message}" }
+      fail mistake_at(log.name, log.lines, e)
     }
 
     for visit in visits { report(visit) }
@@ -70,4 +111,8 @@ fn read_log(edit log: Log, edit run: Survey, report: fn(Visit) fails io.Error) -
   }
 
   part
+}
+
+fn mistake_at(name: Str, lines: streams.LineReader, mistake: segment.Mistake) -> BadInput {
+  BadInput { message: "{name}:{lines.number}: {mistake.message}" }
 }

@@ -8,12 +8,12 @@ import ./summary { Summary, Top }
 
 // Rebuilds the visits of small molecules to a protein's pockets from logs of their contacts.
 data Options {
-  pockets: cli.File,    // the pockets' definitions
-  log: cli.FileOrDash,  // the log, or - for standard input
-  top: Top = 10,        // how many routes to list
+  pockets: cli.File,  // the pockets' definitions
+  logs: logs.Files,   // a log for each restart, in order, or - for standard input
+  top: Top = 10,      // how many routes to list
 }
 
-Options is cli.Cli { pockets as "POCKETS", log as "LOG", top as "--top N" }
+Options is cli.Cli { pockets as "POCKETS", logs as "LOG", top as "--top N" }
 
 fn read_pockets(file: cli.File) -> List<Pocket> {
   text = io.read_text(file.path())
@@ -25,6 +25,10 @@ fn read_pockets(file: cli.File) -> List<Pocket> {
 
 fn report_text(coverage: Coverage, summaries: Map<Text, Summary>) -> Text {
   var text = "Frames {coverage.first} to {coverage.until - 1}\n"
+  if coverage.replaced_frames > 0 {
+    text.add("Frames that restarts replaced: {coverage.replaced_frames}\n")
+  }
+
   for name, of_pocket in summaries { text.add("\nPocket {name}: {of_pocket.text()}") }
   text
 }
@@ -32,7 +36,7 @@ fn report_text(coverage: Coverage, summaries: Map<Text, Summary>) -> Text {
 fn run(options: Options) {
   pockets = read_pockets(options.pockets)
   var summaries = Map.of(pockets, each => (each.name, Summary(options.top)))
-  coverage = logs.read_run(pockets, options.log, visit => summaries[visit.pocket].add(visit))
+  coverage = logs.read_run(pockets, options.logs, visit => summaries[visit.pocket].add(visit))
   for warning in coverage.warnings { Log.line("visits: warning: {system.unquoted_line(warning)}") }
   io.write_stdout(report_text(coverage, summaries))
 }

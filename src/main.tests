@@ -7,10 +7,23 @@ fn with_tool(scene: fn()) {
   scenarios.run(main, autostart: false, files: [("pockets", one_pocket)], scene)
 }
 
-// In a log, a comma stands for the end of a line.
-fn run_on(log: Str) -> CommandResult {
-  write_file("a", log.replace(",", "\n"))
-  run_command("pockets a")
+// Writes the logs to the files a, b and so on. A comma stands for the end of a line, and a bar for
+// the end of a log.
+fn run_on(texts: Str) -> CommandResult {
+  var command = "pockets"
+  for position, log in texts.split('|').list() {
+    name = ["a", "b", "c"][position]
+    write_file(name, log.replace(",", "\n"))
+    command.add(" {name}")
+  }
+
+  run_command(command)
+}
+
+fn pockets_report(texts: Str) -> Text {
+  outcome = run_on(texts)
+  expect outcome.exit_code == 0
+  outcome.stdout.cut_text("\n\n").1 else panic("a report has a heading")
 }
 
 fn refusal(message: Str) -> CommandResult {
@@ -69,7 +82,7 @@ test "a byte-order mark, comments and CR LF are accepted" with scenarios {
 
 test "a damaged log is refused" with scenarios {
   with_tool(() => {
-    no_start = refusal("a:1: a log has to begin with a whole line `start FRAME`")
+    no_start = refusal("a:1: a log has to begin with a whole line `start FRAME` or `resume FRAME`")
     expect run_on("") == refusal("a: the log is empty")
     expect run_on("1 A + 1,") == no_start
     expect run_on("start 5") == no_start
@@ -85,6 +98,61 @@ test "a damaged log is refused" with scenarios {
   })
 }
 
+test "a visit carries on across a restart" with scenarios {
+  with_tool(() => {
+    whole = pockets_report("start 0,2 A + 1,30 A - 1,end 40,")
+    for texts in [
+      "start 0,2 A + 1,end 19,|start 20,20 A + 1,30 A - 1,end 40,",
+      "start 0,2 A + 1,end 20,|start 20,20 A + 1,30 A - 1,end 40,",
+      "start 0,2 A + 1,end 25,|resume 20,30 A - 1,end 40,",
+      "start 0,2 A + 1,20 A - 1,20 A|resume 20,30 A - 1,end 40,",
+      "start 0,2 A + 1,end 25,|start 20,|resume 20,30 A - 1,end 40,",
+    ] {
+      expect pockets_report(texts) == whole
+    }
+  })
+}
+
+test "repeated frames count once, and the restart's copy is the one that counts" with scenarios {
+  with_tool(() => {
+    repeated = "start 0,12 A + 1,14 A - 1,end 19,|start 10,12 A + 1,14 A - 1,end 40,"
+    expect pockets_report(repeated) == pockets_report("start 0,12 A + 1,14 A - 1,end 40,")
+    expect run_on(repeated).stdout
+      .starts_with("Frames 0 to 40\nFrames that restarts replaced: 10\n")
+    expect pockets_report("start 0,2 A + 1,15 A - 1,end 19,|start 10,10 A + 1,end 12,")
+      == pockets_report("start 0,2 A + 1,end 12,")
+  })
+}
+
+test "a contact that a restart doesn't list has broken" with scenarios {
+  with_tool(() => {
+    expect pockets_report("start 0,2 A + 1,end 19,|start 10,end 40,")
+      == pockets_report("start 0,2 A + 1,10 A - 1,end 40,")
+  })
+}
+
+test "logs that don't join are refused" with scenarios {
+  with_tool(() => {
+    expect run_on("start 0,end 9,|start 11,end 20,")
+      == refusal("frames 10 to 10 are missing between a and b")
+    expect run_on("start 0,9 A + 1,|start 10,end 20,")
+      == refusal("frames 9 to 9 are missing between a and b")
+    expect run_on("start 10,end 20,|start 0,end 9,") == refusal(
+      "b begins at frame 0, before a does. Give the logs in the order that they were run"
+    )
+    expect run_on("resume 10,end 20,") == refusal("a:1: there's no earlier frame to resume from")
+    expect run_on("start 0,15 A + 1,start 5,|start 10,end 20,")
+      == refusal("a:3: each restart needs a log of its own")
+  })
+}
+
+test "there's a warning if a whole log is replaced" with scenarios {
+  with_tool(() => {
+    expect run_on("start 0,end 9,|start 0,end 20,").stderr
+      == "visits: warning: b replaces all of a, as it begins at the same frame\n"
+  })
+}
+
 test "mistakes in the pockets and on the command line" with scenarios {
   with_tool(() => {
     write_file("bad", "pocket P\ninner x\n")
@@ -92,6 +160,7 @@ test "mistakes in the pockets and on the command line" with scenarios {
     expect run_command("pockets x")
       == CommandResult { exit_code: 2, stderr: "visits: \"x\": no such file or folder\n" }
     expect run_command("pockets").exit_code == 2
+    expect run_command("pockets - -").exit_code == 2
     expect run_command("pockets - --top 0").exit_code == 2
     expect run_command("--help").stdout.contains("usage")
   })

@@ -1,5 +1,5 @@
 // Reads one log, a line at a time, and feeds the frames that are known to be complete to a survey.
-import ./log_line { Change }
+import ./log_line { Change, Header }
 import ./occupancy { Visit }
 import ./survey { Survey }
 import ./track { Frame }
@@ -7,26 +7,50 @@ import ./track { Frame }
 pub data Mistake { message: Text }
 
 pub type Segment {
+  // Where the next log begins. Its frames replace this one's from there on.
+  cut: Frame?,
   // The log has all of the frames before this one. A frame is only known to be complete once a
   // later line follows it, since a crash can stop the log between two changes in one frame.
   pub readonly complete_until: Frame,
   pub readonly has_ended: Bool = false,
 }
 
-pub fn Segment.new(start: Frame) -> Segment { Segment { complete_until: start } }
+pub fn Segment.begin(header: Header, cut: Frame?, edit survey: Survey) -> Segment {
+  require header.frame == survey.open_frame
 
-// Returns the frame on a log's `start` line, or none for a blank line above it.
-pub fn read_start(text: [u8]) -> Frame? {
-  no_start = Mistake { message: "a log has to begin with a whole line `start FRAME`" }
+  if header.keeps_contacts and header.frame == survey.first_frame {
+    fail Mistake { message: "there's no earlier frame to resume from" }
+  }
+
+  part = Segment { cut, complete_until: header.frame }
+
+  // The contacts that the log lists again form in the same frame, so their visits carry on.
+  if not header.keeps_contacts and part.owns(header.frame) { survey.break_all_contacts() }
+  part
+}
+
+fn Segment.owns(self, frame: Frame) -> Bool { @cut is none or @cut is some(cut) and frame < cut }
+
+// The log's frames that count are the ones before this.
+pub fn Segment.counted_until(self) -> Frame { min(@complete_until, @cut else @complete_until) }
+
+pub fn Segment.replaced_frames(self) -> Int { @complete_until - @counted_until() }
+
+// Returns none for a blank line above the header.
+pub fn read_header(text: [u8]) -> Header? {
+  no_start = Mistake {
+    message: "a log has to begin with a whole line `start FRAME` or `resume FRAME`",
+  }
+
   line = log_line.parse(text.strip_prefix("\u{feff}") else text) catch _ { fail no_start }
   match line {
     :blank => none
-    :start(frame) if text.ends_with("\n") => frame
+    :header(header) if text.ends_with("\n") => header
     else => fail no_start
   }
 }
 
-// Takes a line that's below the `start` line, with its line ending if it has one.
+// Takes a line that's below the header, with its line ending if it has one.
 pub fn Segment.add_line(edit self, text: [u8], edit survey: Survey, edit visits: List<Visit>) {
   if not text.ends_with("\n") and not @has_ended and not @is_valid_end(text) {
     return  // A crash cut this line short, so it may say anything.
@@ -36,17 +60,17 @@ pub fn Segment.add_line(edit self, text: [u8], edit survey: Survey, edit visits:
   if @has_ended and line is not :blank { fail Mistake { message: "this line comes after `end`" } }
   match line {
     :blank => {}
-    :start(_) => fail Mistake { message: "each restart needs a log of its own" }
+    :header(_) => fail Mistake { message: "each restart needs a log of its own" }
     :change(change) => {
       @reach(change.frame)
-      survey.advance_to(@complete_until, edit visits)
-      apply(change, edit survey)
+      survey.advance_to(@counted_until(), edit visits)
+      if @owns(change.frame) { apply(change, edit survey) }
     }
     :end(frame) => {
       @reach(frame)
       @complete_until = frame + 1
       @has_ended = true
-      survey.advance_to(@complete_until, edit visits)
+      survey.advance_to(@counted_until(), edit visits)
     }
   }
 }

@@ -34,6 +34,10 @@ pub fn Survey.change_contact(edit self, molecule: Str, part: Part, is_formed: Bo
   }
 }
 
+pub fn Survey.break_all_contacts(edit self) {
+  for edit site in @sites { site.contacts.remove_all() }
+}
+
 // Counts the frames before `frame`, and adds the visits that ended in them to `visits`.
 pub fn Survey.advance_to(edit self, frame: Frame, edit visits: List<Visit>) {
   if frame <= @open_frame { return }
