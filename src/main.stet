@@ -10,7 +10,7 @@ import ./summary { Summary, Top }
 data Options {
   pockets: cli.File,  // the pockets' definitions
   logs: logs.Files,   // a log for each restart, in order, or - for standard input
-  top: Top = 10,      // how many routes to list
+  top: Top = 10,      // how many routes and displacements to list
 }
 
 Options is cli.Cli { pockets as "POCKETS", logs as "LOG", top as "--top N" }

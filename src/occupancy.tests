@@ -41,3 +41,31 @@ test "each molecule has visits of its own" {
       "C 4+1 (direct) unfinished",
     ]
 }
+
+fn displacements(rows: [Str]) -> List<Text> {
+  follow(rows).filter_map(visit => {
+    :departed(_, some(other)) = visit.ending else return none
+    "{other} displaced {visit.molecule}"
+  })
+}
+
+test "a newcomer displaces a molecule that's inside, rattling or just leaving" {
+  leaver = each("A in in in .", "A in 7 7 .", "A in in . .")
+  expect displacements([leaver, "B . . in in"]) == ["B displaced A"]
+}
+
+test "one newcomer can displace several, and the latest to come is the one that's named" {
+  expect displacements(["A in in .", "B in in .", "C . in in"])
+    == ["C displaced A", "C displaced B"]
+  expect displacements(["A in in in .", "B . in in in", "D . . in in", "C . . in in"])
+    == ["C displaced A"]
+}
+
+test "what isn't a displacement" {
+  expect displacements(["A in . .", "B . . in"]).is_empty()         // The pocket was empty by then.
+  expect displacements(["A . in .", "B in in in"]).is_empty()       // B was there first.
+  expect displacements(["A . in .", "B . in in"]).is_empty()        // They came together.
+  expect displacements(["A in in .", "B . in 7"]).is_empty()        // B had backed off.
+  expect displacements(["A in 7 7", "B . in in"]).is_empty()        // A never left.
+  expect displacements(["A in 7 in .", "B . in in in"]).is_empty()  // A got back in beside B.
+}

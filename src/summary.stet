@@ -2,6 +2,7 @@
 import unicode
 import ./lengths { Lengths }
 import ./occupancy { Visit }
+import ./track { Frame }
 
 // How many rows to show of a list that may be long.
 pub type Top = Int where it >= 1, "has to be at least 1"
@@ -24,11 +25,15 @@ fn kind_of(visit: Visit) -> Kind {
 
 data Stays { lengths: Lengths = Lengths(), rattles: Int = 0 }
 
+data Displacement { frame: Frame, newcomer: Text, displaced: Text }
+
 pub type Summary {
   top: Top,
   stays: Map<Kind, Stays> = Map(),
   routes_in: Map<Text, Int> = Map(),
   routes_out: Map<Text, Int> = Map(),
+  displacements: Int = 0,
+  first_displacements: List<Displacement> = [],  // At most `top` of them.
   unfinished: List<Visit> = [],
 }
 
@@ -40,9 +45,19 @@ pub fn Summary.add(edit self, visit: Visit) {
   stays.rattles += visit.stay.rattles
   @routes_in.increment(visit.stay.entry.label())
   match visit.ending {
-    :departed(exit) => @routes_out.increment(exit.label())
+    :departed(exit, displaced_by) => {
+      @routes_out.increment(exit.label())
+      if displaced_by is some(newcomer) {
+        @add_displacement(Displacement { frame: visit.until, newcomer, displaced: visit.molecule })
+      }
+    }
     :unfinished => @unfinished.push(visit)
   }
+}
+
+fn Summary.add_displacement(edit self, take displacement: Displacement) {
+  @displacements += 1
+  if @first_displacements.size < @top { @first_displacements.push(displacement) }
 }
 
 pub fn Summary.text(self) -> Text {
@@ -55,6 +70,7 @@ pub fn Summary.text(self) -> Text {
     @stays_section(),
     routes_section("Route in", @routes_in, @top),
     routes_section("Route out", @routes_out, @top),
+    @displacements_section(),
     @unfinished_section(),
   ]
 
@@ -92,6 +108,13 @@ fn routes_section(title: Str, counts: Map<Text, Int>, top: Top) -> Text {
   }
 
   section([title, "visits"], rows)
+}
+
+fn Summary.displacements_section(self) -> Text {
+  var rows: List<List<Text>> =
+    @first_displacements.map(each => ["{each.newcomer} displaced {each.displaced}", "{each.frame}"])
+  if @displacements > rows.size { rows.push(["and {@displacements - rows.size} more"]) }
+  section(["Displacement", "frame"], rows)
 }
 
 fn Summary.unfinished_section(self) -> Text {

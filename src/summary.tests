@@ -5,16 +5,22 @@ import ./track { Frame, Stay }
 fn by(gate: Str) -> Route { :through(first: gate, last: gate) }
 
 fn visit_of(molecule: Str, began: Frame, until: Frame, entry: Route, ending: Ending) -> Visit {
-  Visit { pocket: "P", molecule, stay: Stay { began, entry, rattles: 1 }, until, ending }
+  Visit {
+    pocket: "P",
+    molecule,
+    stay: Stay { began, last_reached: began, entry, rattles: 1 },
+    until,
+    ending,
+  }
 }
 
 test "a pocket that nothing visited" { expect Summary(10).text() == "no visits\n" }
 
 test "visits that weren't seen whole are kept apart, and rare routes are added up" {
   var summary = Summary(2)
-  summary.add(visit_of("A", 0, 5, :unknown, :departed(exit: by("8"))))
-  summary.add(visit_of("A", 10, 20, by("7"), :departed(exit: by("7"))))
-  summary.add(visit_of("B", 20, 23, by("7"), :departed(exit: by("8"))))
+  summary.add(visit_of("A", 0, 5, :unknown, :departed(exit: by("8"), displaced_by: none)))
+  summary.add(visit_of("A", 10, 20, by("7"), :departed(exit: by("7"), displaced_by: none)))
+  summary.add(visit_of("B", 20, 23, by("7"), :departed(exit: by("8"), displaced_by: none)))
   summary.add(visit_of("C", 30, 99, by("9"), :unfinished))
   expect summary.text() == """
     4 visits, 3 departed, 1 unfinished
@@ -37,4 +43,22 @@ test "visits that weren't seen whole are kept apart, and rare routes are added u
       C              30             69
 
     """
+}
+
+test "the first displacements are listed, and the rest are counted" {
+  var summary = Summary(2)
+  for frame in 1..=5 {
+    summary.add(
+      visit_of("A{frame}", 0, frame, :direct, :departed(exit: :direct, displaced_by: "B"))
+    )
+  }
+
+  expect summary.text().ends_with("""
+
+      Displacement    frame
+      B displaced A1      1
+      B displaced A2      2
+      and 3 more
+
+    """)
 }

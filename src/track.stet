@@ -9,6 +9,7 @@ pub type Place = outside | surrounding(Gates) | inner
 // What's known of a visit while it's going on.
 pub data Stay {
   began: Frame,
+  last_reached: Frame,  // When it last came to the inner contacts, at first or after a rattle.
   entry: Route,
   rattles: Int,  // The times that it left the inner contacts and came back.
 }
@@ -75,10 +76,10 @@ fn Track.in_surroundings(self, gates: Gates) -> Track {
 
 fn Track.stay_on_reaching_inner(self, frame: Frame) -> Stay {
   match self {
-    :unseen => Stay { began: frame, entry: :unknown, rattles: 0 }
-    :away => Stay { began: frame, entry: :direct, rattles: 0 }
-    :approaching(entry) => Stay { began: frame, entry, rattles: 0 }
+    :unseen => Stay { began: frame, last_reached: frame, entry: :unknown, rattles: 0 }
+    :away => Stay { began: frame, last_reached: frame, entry: :direct, rattles: 0 }
+    :approaching(entry) => Stay { began: frame, last_reached: frame, entry, rattles: 0 }
     :inside(stay) => stay
-    :rattling(stay, _) => Stay { ..stay, rattles: stay.rattles + 1 }
+    :rattling(stay, _) => Stay { ..stay, last_reached: frame, rattles: stay.rattles + 1 }
   }
 }

@@ -24,7 +24,7 @@ test "a rattle doesn't split a visit, and isn't part of its way out" {
   expect stay is none
   expect departures == [
     Departure {
-      stay: Stay { began: 3, entry: :through(first: "7", last: "8"), rattles: 1 },
+      stay: Stay { began: 3, last_reached: 5, entry: :through(first: "7", last: "8"), rattles: 1 },
       exit: :through(first: "8", last: "6"),
     },
   ]
@@ -32,9 +32,13 @@ test "a rattle doesn't split a visit, and isn't part of its way out" {
 
 test "one frame outside ends a visit" {
   (departures, stay) = follow(". in . in")
-  expect departures
-    == [Departure { stay: Stay { began: 1, entry: :direct, rattles: 0 }, exit: :direct }]
-  expect stay == Stay { began: 3, entry: :direct, rattles: 0 }
+  expect departures == [
+    Departure {
+      stay: Stay { began: 1, last_reached: 1, entry: :direct, rattles: 0 },
+      exit: :direct,
+    },
+  ]
+  expect stay == Stay { began: 3, last_reached: 3, entry: :direct, rattles: 0 }
 }
 
 test "an approach that turned back isn't part of the way in" {
@@ -44,5 +48,5 @@ test "an approach that turned back isn't part of the way in" {
 test "a molecule that starts inside has no known way in, and may end on its way out" {
   (departures, stay) = follow("in 7")
   expect departures.is_empty()
-  expect stay == Stay { began: 0, entry: :unknown, rattles: 0 }
+  expect stay == Stay { began: 0, last_reached: 0, entry: :unknown, rattles: 0 }
 }
