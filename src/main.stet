@@ -2,6 +2,7 @@ import cli
 import io
 import system
 import ./definitions
+import ./listing
 import ./logs { BadInput, Coverage }
 import ./pocket { Pocket }
 import ./summary { Summary, Top }
@@ -10,6 +11,7 @@ import ./summary { Summary, Top }
 data Options {
   pockets: cli.File,  // the pockets' definitions
   logs: logs.Files,   // a log for each restart, in order, or - for standard input
+  csv: Bool,          // list every visit as CSV, in place of the summary
   top: Top = 10,      // how many routes and displacements to list
 }
 
@@ -33,12 +35,27 @@ fn report_text(coverage: Coverage, summaries: Map<Text, Summary>) -> Text {
   text
 }
 
-fn run(options: Options) {
-  pockets = read_pockets(options.pockets)
+fn warn(coverage: Coverage) {
+  for warning in coverage.warnings { Log.line("visits: warning: {system.unquoted_line(warning)}") }
+}
+
+fn print_summary(pockets: [Pocket], options: Options) {
   var summaries = Map.of(pockets, each => (each.name, Summary(options.top)))
   coverage = logs.read_run(pockets, options.logs, visit => summaries[visit.pocket].add(visit))
-  for warning in coverage.warnings { Log.line("visits: warning: {system.unquoted_line(warning)}") }
   io.write_stdout(report_text(coverage, summaries))
+  warn(coverage)
+}
+
+fn print_listing(pockets: [Pocket], options: Options) {
+  io.with_stdout(add => {
+    add(listing.heading)
+    warn(logs.read_run(pockets, options.logs, visit => add(listing.row(visit))))
+  })
+}
+
+fn run(options: Options) {
+  pockets = read_pockets(options.pockets)
+  if options.csv { print_listing(pockets, options) } else { print_summary(pockets, options) }
 }
 
 fn main() -> u8 {

@@ -53,6 +53,33 @@ test "a visit with a rattle, from standard input" with scenarios {
   })
 }
 
+test "--csv lists every visit" with scenarios {
+  log = """
+    start 0
+    0 A + 1
+    2 B,1 + 7
+    3 B,1 + 8
+    4 B,1 + 2
+    4 A - 1
+    4 A + 8
+    6 A - 8
+    end 9
+    """
+
+  with_tool(() => {
+    expect run_command("pockets - --csv", input: log) == CommandResult {
+      stdout: """
+        pocket,molecule,status,began,left,frames,rattles,route_in,route_out,displaced_by
+        P,A,departed,0,6,6,0,(unknown),8,"B,1"
+        P,"B,1",unfinished,4,,6,0,7 > 7+8,,
+
+        """,
+    }
+
+    expect run_command("pockets - --csv", input: "{log}\nx\n").exit_code == 1
+  })
+}
+
 test "a crash in the middle of a frame or a line isn't a departure" with scenarios {
   with_tool(() => {
     // The whole frame would have been "15 A - 1" and "15 A + 2".
