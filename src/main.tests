@@ -1,5 +1,6 @@
 // These tests run the real main on a simulated machine.
 import server/scenarios { CommandResult, run_command, write_file }
+import ./model
 
 const one_pocket = "pocket P\ninner 1 2\nsurrounding 7 8\n"
 
@@ -191,4 +192,31 @@ test "mistakes in the pockets and on the command line" with scenarios {
     expect run_command("pockets - --top 0").exit_code == 2
     expect run_command("--help").stdout.contains("usage")
   })
+}
+
+test "a run with restarts and crashes matches the model" (seed: u64) with scenarios {
+  made = model.make_run(seed)
+  with_tool(() => {
+    write_file("pockets", model.pockets_file)
+    var command = "--csv pockets"
+    for position, log in made.logs {
+      write_file("log{position}", log)
+      command.add(" log{position}")
+    }
+
+    outcome = run_command(command)
+    expect outcome.exit_code == 0
+    expect outcome.stdout == listing.heading + model.expected_rows(made.frames)
+  })
+}
+
+test "the model's runs have every kind of visit" {
+  var rows = ""
+  for seed in 0..20 {
+    rows.add(model.expected_rows(model.make_run(u64(seed)).frames))
+  }
+
+  for mark in ["unfinished", "(unknown)", "(direct)", " > ", "3+north", ",A\n", ",\n"] {
+    expect rows.contains(mark)
+  }
 }

@@ -1,0 +1,146 @@
+// A slow, plain model of the rules. It makes up a run, writes the logs of that run with restarts
+// and crashes, and works out the visits by looking at whole histories. It uses none of the program.
+import random
+
+data Site { name: Text, inner: List<Int>, gates: List<(Text, List<Int>)> }
+
+pub const pockets_file = """
+  pocket P
+  inner 1 2
+  surrounding 3
+  gate north 4 5
+  pocket Q
+  inner 3
+  surrounding 2 6
+  """
+
+const sites: List<Site> = [
+  Site { name: "P", inner: [1, 2], gates: [("3", [3]), ("north", [4, 5])] },
+  Site { name: "Q", inner: [3], gates: [("2", [2]), ("6", [6])] },
+]
+
+const molecules: List<Text> = ["A", "B", "C"]
+const first_frame = 100
+
+// The contacts that are held in one frame.
+type Snapshot = Set<(Text, Int)>
+
+pub data Run { logs: List<Text>, frames: List<Snapshot> }
+
+pub fn make_run(seed: u64) -> Run {
+  var rng = random.new(seed), run = Run { logs: [], frames: [] }, start = 0
+  for _ in 0..=rng.below(4) {
+    start = max(start, run.frames.size - rng.below(6))
+    run.frames.truncate(start)
+    log = simulate_log(edit run.frames, edit rng)
+    run.logs.push(log)
+  }
+
+  run
+}
+
+// Adds some frames to the run, and returns their log.
+fn simulate_log(edit frames: List<Snapshot>, edit rng: random.Rng) -> Text {
+  resumes = not frames.is_empty() and rng.below(2) == 0
+  var held: Snapshot = frames.last() else Set()
+  var logged: Snapshot = if resumes { held } else { Set() }
+  var log = "{if resumes { "resume" } else { "start" }} {first_frame + frames.size}\n"
+  for _ in 0..=rng.below(25) {
+    // A contact is likelier to break than to form, or no molecule would ever be outside.
+    held.retain(_ => rng.below(4) > 0)
+    for _ in 0..rng.below(4) { held.add((molecules[rng.below(3)], 1 + rng.below(7))) }
+    log.add(changes(first_frame + frames.size, logged, held))
+    logged = held
+    frames.push(held)
+  }
+
+  next = first_frame + frames.size
+  if rng.below(3) > 0 { return "{log}end {next - 1}\n" }
+
+  // It crashes in a frame where every contact has broken, and none has formed yet.
+  "{log}{changes(next, held, Set())}{next} Z + 99\n{next} A +"
+}
+
+fn changes(frame: Int, before: Snapshot, after: Snapshot) -> Text {
+  broken = before.difference(after).map(((molecule, part)) => "{frame} {molecule} - {part}\n")
+  formed = after.difference(before).map(((molecule, part)) => "{frame} {molecule} + {part}\n")
+  (broken + formed).join("")
+}
+
+// For each frame: "in", "" for outside, or the gates that the molecule holds.
+fn history(frames: [Snapshot], site: Site, molecule: Str) -> List<Text> {
+  frames.map(held => {
+    if site.inner.any(part => held.has((molecule, part))) { return "in" }
+    site.gates
+      .filter(((_, parts)) => parts.any(part => held.has((molecule, part))))
+      .map(((name, _)) => name)
+      .join("+")
+  })
+}
+
+// A stretch of frames with some contact in each, and an inner one in at least one.
+data Stretch { molecule: Text, places: List<Text>, from: Int, began: Int, until: Int }
+
+fn stretches(frames: [Snapshot], site: Site, molecule: Str) -> List<Stretch> {
+  places = history(frames, site, molecule)
+  var found = List<Stretch>()
+  for from, place in places {
+    if place == "" or (from > 0 and places[from - 1] != "") { continue }
+    until = from + (places[from..].find("") else places.size - from)
+    if places[from..until].find("in") is some(offset) {
+      found.push(Stretch { molecule, places, from, began: from + offset, until })
+    }
+  }
+
+  found
+}
+
+// The frames in which it came to the inner contacts.
+fn Stretch.arrivals(self) -> List<Int> {
+  var found: List<Int> = [@began]
+  for at in @began + 1..@until {
+    if @places[at] == "in" and @places[at - 1] != "in" { found.push(at) }
+  }
+
+  found
+}
+
+fn route_name(places: [Text]) -> Text {
+  first = places.first() else return "(direct)"
+  last = places[places.size - 1]
+  if first == last { first } else { "{first} > {last}" }
+}
+
+fn Stretch.row(self, site: Site, all: [Stretch]) -> Text {
+  arrivals = @arrivals()
+  route_in = if @began == 0 { "(unknown)" } else { route_name(@places[@from..@began]) }
+  middle = "{@until - @began},{arrivals.size - 1},{route_in}"
+  if @until == @places.size {
+    return "{site.name},{@molecule},unfinished,{first_frame + @began},,{middle},,\n"
+  }
+
+  last_inside = @places[..@until].find_last_where(place => place == "in") else panic("it's a visit")
+  route_out = route_name(@places[last_inside + 1..@until])
+  newcomers = all.filter(other => {
+    arrivals.all(at => at < other.began)
+      and other.began <= @until
+      and other.places[@until] == "in"
+      and @until < other.until
+  })
+
+  newest = newcomers.min_by(other => (-other.began, other.molecule[..]))?.molecule else ""
+  "{site.name},{@molecule},departed,{first_frame + @began},{first_frame + @until},{middle},"
+    + "{route_out},{newest}\n"
+}
+
+// Returns the rows in order of their ends, then of the pockets, and then of the molecules.
+pub fn expected_rows(frames: [Snapshot]) -> Text {
+  var rows = List<(Int, Text)>()
+  for site in sites {
+    all = molecules.flat_map(molecule => stretches(frames, site, molecule))
+    for stretch in all { rows.push((stretch.until, stretch.row(site, all))) }
+  }
+
+  rows.sort_by(((until, _)) => until)
+  rows.map(((_, row)) => row).join("")
+}
