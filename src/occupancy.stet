@@ -15,9 +15,17 @@ pub data Visit {
 pub fn Visit.frames(self) -> Int { @until - @stay.began }
 
 // A molecule that's away has no track, so memory doesn't grow with the length of the run.
-pub type Occupancy { pocket: Text, tracks: Map<Text, Track> = Map(), has_frames: Bool = false }
+pub type Occupancy {
+  pocket: Text,
+  tracks: Map<Text, Track> = Map(),
+  pub readonly latest_frame: Frame? = none,
+}
 
 pub fn Occupancy.new(pocket: Str) -> Occupancy { Occupancy { pocket } }
+
+pub spec fn Occupancy.is_before(self, frame: Frame) -> Bool {
+  if @latest_frame is some(latest) { latest < frame } else { true }
+}
 
 // Returns the molecule's visit, if one is going on.
 pub fn Occupancy.stay(self, molecule: Str) -> Stay? { (try @tracks.get(molecule)).stay() }
@@ -25,6 +33,9 @@ pub fn Occupancy.stay(self, molecule: Str) -> Stay? { (try @tracks.get(molecule)
 // Takes a new frame, in which a molecule that isn't in `moves` is where it was before. Returns the
 // visits that end in that frame.
 pub fn Occupancy.advance(edit self, frame: Frame, moves: Map<Text, Place>) -> List<Visit> {
+  proved require @is_before(frame)  // No frame is counted twice.
+  claim @latest_frame == frame
+
   // A molecule is only displaced as it leaves, by another that came later and is inside now.
   claim every visit in result {
     if visit.ending is :departed(_, some(other)) {
@@ -89,7 +100,7 @@ fn Occupancy.move_all(edit self, frame: Frame, moves: Map<Text, Place>) -> List<
     }
   }
 
-  @has_frames = true
+  @latest_frame = frame
   visits.sort_by(visit => visit.molecule[..])
   visits
 }
@@ -125,7 +136,8 @@ fn Occupancy.newest_inside(self) -> Arrival? {
 }
 
 fn Occupancy.move(edit self, frame: Frame, molecule: Str, place: Place) -> Departure? {
-  edit followed = @tracks.get_or_insert(molecule, if @has_frames { :away } else { :unseen })
+  edit followed =
+    @tracks.get_or_insert(molecule, if @latest_frame is none { :unseen } else { :away })
   departure = followed.move(frame, place)
   if place is :outside { _ = @tracks.swap_remove(molecule) }
   departure

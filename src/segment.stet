@@ -52,6 +52,15 @@ pub fn read_header(text: [u8]) -> Header? {
 
 // Takes a line that's below the header, with its line ending if it has one.
 pub fn Segment.add_line(edit self, text: [u8], edit survey: Survey, edit visits: List<Visit>) {
+  // No frame is counted that the next log replaces, or that this one may not have in full.
+  claim survey.open_frame <= max((old survey).open_frame, @complete_until)
+  claim if @cut is some(cut) { survey.open_frame <= max((old survey).open_frame, cut) }
+
+  // Once the next log's first frame is reached, this one's lines have no effect.
+  claim if @cut is some(cut) and old @complete_until >= cut and (old survey).open_frame >= cut {
+    identical(survey, old survey) and visits == old visits
+  }
+
   if not text.ends_with("\n") and not @has_ended and not @is_valid_end(text) {
     return  // A crash cut this line short, so it may say anything.
   }

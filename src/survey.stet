@@ -14,6 +14,7 @@ pub type Survey {
   // no effect on any visit until it's counted too.
   pub readonly open_frame: Frame,
 }
+  claim every site in @sites { site.occupancy.is_before(@open_frame) }
 
 pub fn Survey.new(pockets: [Pocket], first_frame: Frame) -> Survey {
   var sites_by_part = Map<Part, List<Size>>()
