@@ -65,8 +65,9 @@ pub fn Summary.text(self) -> Text {
   visits = departures + @unfinished.size
   if visits == 0 { return "no visits\n" }
 
+  noun = if visits == 1 { "visit" } else { "visits" }
   sections = [
-    "{visits.with_noun("visit", "visits")}, {departures} departed, {@unfinished.size} unfinished\n",
+    "{visits} {noun}, {departures} departed, {@unfinished.size} unfinished\n",
     @stays_section(),
     routes_section("Route in", @routes_in, @top),
     routes_section("Route out", @routes_out, @top),
