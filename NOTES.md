@@ -17,4 +17,19 @@ SPEC.md leaves these open. Each says what the program does until the owner decid
 4. An unfinished visit is never reported as a departure, even if a crash cut the log short.
 5. Every visit is reported exactly once.
 6. A molecule is only said to be displaced if it really left, and by another that came later and was at the inner contacts then.
-7. A log that's damaged or has frames missing never passes for a whole one.
+7. A run with frames missing between its logs is refused, and so is a log that contradicts itself about a pocket's contacts.
+
+## Other rules
+- Only the contacts at the end of a frame count. The order of a frame's lines matters only if one contact changes twice in it.
+- Forming a contact that's held, or breaking one that isn't, is refused. That isn't checked for parts that are in no pocket, or in frames that a restart replaces, though those lines still have to be well formed and in order.
+- A last line with no line ending is dropped as cut short, unless it's an `end` line that fits the lines above it.
+- There's a warning if the last log has no `end` line, and if a log begins at the same frame as the one before it, and so replaces all of it.
+- A log that begins before the one that's given before it is refused, as is a second `start` in one file, and a run with no complete frame.
+- If the last restart stops before the log that it replaced did, the run ends where the restart does.
+- A molecule that's among the surrounding parts in the run's first frame isn't visiting yet, and its route in begins with the parts that it holds then.
+- A pocket needs an inner part, but no surrounding ones. It can't list a part twice.
+- If several molecules could have displaced one, the one whose visit began last is named, and a tie goes to the first by name. One newcomer can displace several.
+- All the molecules at a pocket share one set of statistics, whatever their kind.
+- A route lists parts and gates in the order of the pocket's definition. Routes that are equally common are in order of their names.
+- CSV rows are in order of the frame of departure, then of the pockets, then of the molecules' names. Unfinished visits come last.
+- Means are rounded half up, to one decimal place.

@@ -81,6 +81,33 @@ test "--csv lists every visit" with scenarios {
   })
 }
 
+const example: [(Str, [u8])] = embed "../examples/"
+
+test "the README's example" with scenarios {
+  with_tool(() => {
+    for (name, contents) in example { write_file(name, contents) }
+    expect run_command("pockets.txt run1.log run2.log --csv") == CommandResult {
+      stdout: """
+        pocket,molecule,status,began,left,frames,rattles,route_in,route_out,displaced_by
+        S1,WAT7,departed,0,35,35,0,(unknown),99,BEN1
+        S1,BEN1,departed,31,134,103,1,57 > loop,loop,
+        S1,WAT9,unfinished,153,,48,0,loop,,
+
+        """,
+    }
+  })
+}
+
+test "each pocket has its own part of the summary, in the order of the definitions" with scenarios {
+  with_tool(() => {
+    write_file("pockets", "pocket Z\ninner 1\npocket P\ninner 2\n")
+    report = pockets_report("start 0,1 A + 2,3 A - 2,end 5,")
+    expect report.starts_with(
+      "Pocket Z: no visits\n\nPocket P: 1 visit, 1 departed, 0 unfinished\n"
+    )
+  })
+}
+
 test "a crash in the middle of a frame or a line isn't a departure" with scenarios {
   with_tool(() => {
     // The whole frame would have been "15 A - 1" and "15 A + 2".
