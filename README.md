@@ -51,7 +51,7 @@ These are proved for every input:
 - A molecule is at the inner contacts exactly when it holds an inner part, and is outside exactly when it holds none of the pocket's parts.
 - Given where the molecules are in a frame, a visit begins only at the inner contacts, and goes on as the same visit until its molecule is outside. It then gives one departure, and nothing else gives one.
 - Each visit that's still going on at the end is listed once, as unfinished, and is never put in the summary's rows for finished stays or given a departure's CSV fields.
-- A pocket never counts a frame twice or out of order. No line of a log counts a frame that the next log replaces.
+- A pocket never counts a frame twice or out of order. Given where the next log begins, no line of a log counts a frame from there on.
 - A molecule is only named as displacing another that has just left, and only if it came later and is at the inner contacts.
 
-The rest is only tested: reading the files, keeping track of contacts, carrying them over a restart, finding gaps and half-written frames, counting rattles, naming routes, finding every displacement, the statistics and the printing. Besides examples, the CSV of random runs with restarts and crashes is compared with a plain model's, and the built program is run on six million lines.
+The rest is only tested: reading the files, keeping track of contacts, handing over from one log to the next, finding gaps and half-written frames, counting rattles, naming routes, finding every displacement, the statistics and the printing. Besides examples, the CSV of random runs with restarts and crashes is compared with a plain model's, and the built program is run on six million lines.

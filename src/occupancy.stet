@@ -52,6 +52,12 @@ pub fn Occupancy.advance(edit self, frame: Frame, moves: Map<Text, Place>) -> Li
       == Int((old self).stay(name) is not none and moves.get(name) == :outside)
   }
 
+  claim every visit in result {
+    visit.ending is :departed(_, _)
+      and visit.until == frame
+      and (old self).stay(visit.molecule) == visit.stay
+  }
+
   visits = @move_all(frame, moves)
   if visits.is_empty() { return visits }
 
