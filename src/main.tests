@@ -10,8 +10,8 @@ fn with_tool(scene: fn()) {
 
 // Writes the logs to the files a, b and so on. A comma stands for the end of a line, and a bar for
 // the end of a log.
-fn run_on(texts: Str) -> CommandResult {
-  var command = "pockets"
+fn run_on(texts: Str, options: Str = "") -> CommandResult {
+  var command = "pockets {options}"
   for position, log in texts.split('|').list() {
     name = ["a", "b", "c"][position]
     write_file(name, log.replace(",", "\n"))
@@ -140,6 +140,7 @@ test "a damaged log is refused" with scenarios {
     no_start = refusal("a:1: a log has to begin with a whole line `start FRAME` or `resume FRAME`")
     expect run_on("") == refusal("a: the log is empty")
     expect run_on("1 A + 1,") == no_start
+    expect run_on("start five,") == no_start
     expect run_on("start 5") == no_start
     expect run_on("start 5,5 A + 1,") == refusal("the run has no complete frame")
     expect run_on("start 5,4 A + 1,") == refusal("a:2: frame 4 comes after frame 5")
@@ -179,6 +180,13 @@ test "repeated frames count once, and the restart's copy is the one that counts"
   })
 }
 
+test "the frames that several restarts replaced are added up" with scenarios {
+  with_tool(() => {
+    outcome = run_on("start 0,end 19,|start 10,end 29,|resume 27,end 40,")
+    expect outcome.stdout.starts_with("Frames 0 to 40\nFrames that restarts replaced: 13\n")
+  })
+}
+
 test "a contact that a restart doesn't list has broken" with scenarios {
   with_tool(() => {
     expect pockets_report("start 0,2 A + 1,end 19,|start 10,end 40,")
@@ -208,10 +216,25 @@ test "there's a warning if a whole log is replaced" with scenarios {
   })
 }
 
+test "the summary and --csv both give every warning" with scenarios {
+  options = each("", "--csv")
+  with_tool(() => {
+    outcome = run_on("start 0,end 9,|start 0,1 A + 1,15 A - 1,", options)
+    expect outcome.exit_code == 0
+    expect outcome.stderr == """
+      visits: warning: b replaces all of a, as it begins at the same frame
+      visits: warning: b has no `end` line, so frame 15 may be incomplete and is left out
+
+      """
+  })
+}
+
 test "mistakes in the pockets and on the command line" with scenarios {
   with_tool(() => {
     write_file("bad", "pocket P\ninner x\n")
     expect run_command("bad -") == refusal("bad:2: x isn't the number of a part")
+    write_file("empty", "")
+    expect run_command("empty -") == refusal("empty: it defines no pocket")
     expect run_command("pockets x")
       == CommandResult { exit_code: 2, stderr: "visits: \"x\": no such file or folder\n" }
     expect run_command("pockets").exit_code == 2
