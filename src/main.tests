@@ -1,6 +1,7 @@
 // These tests run the real main on a simulated machine.
 import server/scenarios { CommandResult, run_command, write_file }
 import ./model
+import ./model_summary
 
 const one_pocket = "pocket P\ninner 1 2\nsurrounding 7 8\n"
 
@@ -244,19 +245,41 @@ test "mistakes in the pockets and on the command line" with scenarios {
   })
 }
 
+// Runs the logs against the model's pockets.
+fn run_drawn(drawn: [Text], options: Str) -> CommandResult {
+  write_file("pockets", model.pockets_file)
+  var command = "pockets {options}"
+  for position, log in drawn {
+    write_file("log{position}", log)
+    command.add(" log{position}")
+  }
+
+  run_command(command)
+}
+
+fn expected_warnings(made: model.Run) -> Text {
+  made.warnings.map(warning => "visits: warning: {warning}\n").join("")
+}
+
 test "a run with restarts and crashes matches the model" (seed: u64) with scenarios {
   made = model.make_run(seed)
   with_tool(() => {
-    write_file("pockets", model.pockets_file)
-    var command = "--csv pockets"
-    for position, log in made.logs {
-      write_file("log{position}", log)
-      command.add(" log{position}")
+    expect run_drawn(made.logs, "--csv") == CommandResult {
+      stdout: listing.heading + model.expected_rows(made.frames),
+      stderr: expected_warnings(made),
     }
+  })
+}
 
-    outcome = run_command(command)
-    expect outcome.exit_code == 0
-    expect outcome.stdout == listing.heading + model.expected_rows(made.frames)
+test "the summary of such a run matches the model" (seed: u64) with scenarios {
+  made = model.make_run(seed)
+  with_tool(() => {
+    for (options, top) in [("", 10), ("--top 1", 1), ("--top 3", 3)] {
+      outcome = run_drawn(made.logs, options)
+      expect outcome.exit_code == 0
+      expect model_summary.without_layout(outcome.stdout) == model_summary.expected_lines(made, top)
+      expect outcome.stderr == expected_warnings(made)
+    }
   })
 }
 
@@ -268,5 +291,23 @@ test "the model's runs have every kind of visit" {
 
   for mark in ["unfinished", "(unknown)", "(direct)", " > ", "3+north", ",A\n", ",\n"] {
     expect rows.contains(mark)
+  }
+}
+
+test "the model's summaries have every kind of line" {
+  lines = List
+    .filled_by(20, seed => model.make_run(u64(seed)))
+    .flat_map(made => model_summary.expected_lines(made, 3) + made.warnings)
+  for mark in [
+    "restarts replaced",
+    "whole visits",
+    "inside from the start",
+    "other routes",
+    " more",
+    "frames so far",
+    "replaces all of",
+    "no `end` line",
+  ] {
+    expect lines.any(line => line.contains(mark))
   }
 }

@@ -2,7 +2,7 @@
 // and crashes, and works out the visits by looking at whole histories. It uses none of the program.
 import random
 
-data Site { name: Text, inner: List<Int>, gates: List<(Text, List<Int>)> }
+pub data Site { name: Text, inner: List<Int>, gates: List<(Text, List<Int>)> }
 
 pub const pockets_file = """
   pocket P
@@ -14,26 +14,47 @@ pub const pockets_file = """
   surrounding 2 6
   """
 
-const sites: List<Site> = [
+pub const sites: List<Site> = [
   Site { name: "P", inner: [1, 2], gates: [("3", [3]), ("north", [4, 5])] },
   Site { name: "Q", inner: [3], gates: [("2", [2]), ("6", [6])] },
 ]
 
 const molecules: List<Text> = ["A", "B", "C"]
-const first_frame = 100
+pub const first_frame = 100
 
 // The contacts that are held in one frame.
-type Snapshot = Set<(Text, Int)>
+pub type Snapshot = Set<(Text, Int)>
 
-pub data Run { logs: List<Text>, frames: List<Snapshot> }
+pub data Run {
+  logs: List<Text> = [],  // They're saved as log0, log1 and so on.
+  frames: List<Snapshot> = [],
+  replaced_frames: Int = 0,
+  warnings: List<Text> = [],
+}
 
 pub fn make_run(seed: u64) -> Run {
-  var rng = random.new(seed), run = Run { logs: [], frames: [] }, start = 0
-  for _ in 0..=rng.below(4) {
+  var rng = random.new(seed), run = Run {}, start = 0
+  for number in 0..=rng.below(4) {
+    previous_start = start
     start = max(start, run.frames.size - rng.below(6))
+    if number > 0 and start == previous_start {
+      run.warnings.push(
+        "log{number} replaces all of log{number - 1}, as it begins at the same frame"
+      )
+    }
+
+    run.replaced_frames += run.frames.size - start
     run.frames.truncate(start)
     log = simulate_log(edit run.frames, edit rng)
     run.logs.push(log)
+  }
+
+  last = run.logs.size - 1
+  if not run.logs[last].contains("end") {
+    run.warnings.push(
+      "log{last} has no `end` line, "
+        + "so frame {first_frame + run.frames.size} may be incomplete and is left out"
+    )
   }
 
   run
@@ -111,16 +132,31 @@ fn route_name(places: [Text]) -> Text {
   if first == last { first } else { "{first} > {last}" }
 }
 
-fn Stretch.row(self, site: Site, all: [Stretch]) -> Text {
+pub data Visit {
+  pocket: Text,
+  molecule: Text,
+  began: Int,
+  until: Int,
+  rattles: Int,
+  route_in: Text,
+  route_out: Text? = none,  // An unfinished visit has none.
+  displaced_by: Text? = none,
+}
+
+fn Stretch.visit(self, site: Site, all: [Stretch]) -> Visit {
   arrivals = @arrivals()
-  route_in = if @began == 0 { "(unknown)" } else { route_name(@places[@from..@began]) }
-  middle = "{@until - @began},{arrivals.size - 1},{route_in}"
-  if @until == @places.size {
-    return "{site.name},{@molecule},unfinished,{first_frame + @began},,{middle},,\n"
+  unfinished = Visit {
+    pocket: site.name,
+    molecule: @molecule,
+    began: first_frame + @began,
+    until: first_frame + @until,
+    rattles: arrivals.size - 1,
+    route_in: if @began == 0 { "(unknown)" } else { route_name(@places[@from..@began]) },
   }
 
+  if @until == @places.size { return unfinished }
+
   last_inside = @places[..@until].find_last_where(place => place == "in") else panic("it's a visit")
-  route_out = route_name(@places[last_inside + 1..@until])
   newcomers = all.filter(other => {
     arrivals.all(at => at < other.began)
       and other.began <= @until
@@ -128,19 +164,30 @@ fn Stretch.row(self, site: Site, all: [Stretch]) -> Text {
       and @until < other.until
   })
 
-  newest = newcomers.min_by(other => (-other.began, other.molecule[..]))?.molecule else ""
-  "{site.name},{@molecule},departed,{first_frame + @began},{first_frame + @until},{middle},"
-    + "{route_out},{newest}\n"
+  Visit {
+    ..unfinished,
+    route_out: route_name(@places[last_inside + 1..@until]),
+    displaced_by: newcomers.min_by(other => (-other.began, other.molecule[..]))?.molecule,
+  }
 }
 
-// Returns the rows in order of their ends, then of the pockets, and then of the molecules.
-pub fn expected_rows(frames: [Snapshot]) -> Text {
-  var rows = List<(Int, Text)>()
+// Returns the visits in order of their ends, then of the pockets, and then of the molecules.
+pub fn visits(frames: [Snapshot]) -> List<Visit> {
+  var found = List<Visit>()
   for site in sites {
     all = molecules.flat_map(molecule => stretches(frames, site, molecule))
-    for stretch in all { rows.push((stretch.until, stretch.row(site, all))) }
+    for stretch in all { found.push(stretch.visit(site, all)) }
   }
 
-  rows.sort_by(((until, _)) => until)
-  rows.map(((_, row)) => row).join("")
+  found.sorted_by(visit => visit.until)
+}
+
+fn Visit.row(self) -> Text {
+  (status, left) = if @route_out is none { ("unfinished", "") } else { ("departed", "{@until}") }
+  "{@pocket},{@molecule},{status},{@began},{left},{@until - @began},{@rattles},{@route_in},"
+    + "{@route_out else ""},{@displaced_by else ""}\n"
+}
+
+pub fn expected_rows(frames: [Snapshot]) -> Text {
+  visits(frames).map(visit => visit.row()).join("")
 }
