@@ -283,6 +283,95 @@ test "the summary of such a run matches the model" (seed: u64) with scenarios {
   })
 }
 
+// The next tests run the program many times on each run, so they keep it short.
+fn short_run(seed: u64) -> List<model.Snapshot> { copy model.make_run(seed).frames.first_items(12) }
+
+test "a restart at any frame changes no visit" (seed: u64) with scenarios {
+  frames = short_run(seed)
+  with_tool(() => {
+    unbroken = run_drawn([model.plain_log(frames, 0, frames.size)], "--csv")
+    expect unbroken.exit_code == 0
+    for at in 1..frames.size {
+      for (first_until, resumes) in [(at, false), (at, true), (frames.size, at % 2 == 0)] {
+        first = model.plain_log(frames, 0, first_until)
+        restart = model.plain_log(frames, at, frames.size, resumes)
+        expect run_drawn([first, restart], "--csv") == unbroken
+      }
+    }
+  })
+}
+
+test "a missing frame is refused wherever it is" (seed: u64) with scenarios {
+  frames = short_run(seed)
+  with_tool(() => {
+    for at in 1..frames.size - 1 {
+      missing = model.first_frame + at
+      restart = model.plain_log(frames, at + 1, frames.size, at % 2 == 0)
+      expect run_drawn([model.plain_log(frames, 0, at), restart], "")
+        == refusal("frames {missing} to {missing} are missing between log0 and log1")
+    }
+  })
+}
+
+test "a change that's logged twice is refused, if its part is in a pocket" (seed: u64)
+    with scenarios {
+  frames = short_run(seed)
+  log = model.plain_log(frames, 0, frames.size)
+  lines = log.lines()
+  with_tool(() => {
+    undamaged = run_drawn([log], "")
+    for at, line in lines {
+      [_, molecule, sign, part] = line.words().list() else continue
+      outcome = run_drawn([(copy lines[..at + 1] + lines[at..]).join("\n")], "")
+      state = if sign == "+" { "already holds" } else { "doesn't hold" }
+      expect outcome
+        == if part == "7" {
+          undamaged
+        } else {
+          refusal("log0:{at + 2}: {molecule} {state} a contact with part {part}")
+        }
+    }
+  })
+}
+
+test "a crash at any byte makes up no departure" with scenarios {
+  // If only a piece of frame 104 or 107 counted, or `- 12` were read as `- 1`, A would leave early.
+  log = """
+    start 100
+    101 A + 1
+    101 B + 3
+    102 A + 12
+    103 A - 12
+    104 A - 1
+    104 A + 4
+    105 B - 3
+    107 A - 4
+    107 A + 1
+    109 A - 1
+    end 110
+
+    """
+
+  with_tool(() => {
+    for size in "start 100\n101 A + 1\n".size..=log.size {
+      written = log[..size]
+      outcome = run_drawn([written], "--csv")
+      expect outcome.exit_code == 0
+
+      // A departure is known once a whole line of a later frame follows it.
+      var known = List<Text>()
+      if written.contains("107 A - 4\n") {
+        known.push("Q,B,departed,101,105,4,0,(direct),(direct),")
+      }
+
+      if written.contains("end 110") { known.push("P,A,departed,101,109,8,1,(direct),(direct),") }
+      expect outcome.stdout.lines().filter(row => row.contains("departed")).join("\n")
+        == known.join("\n")
+      expect outcome.stderr.contains("no `end` line") == not written.contains("end 110")
+    }
+  })
+}
+
 test "the model's runs have every kind of visit" {
   var rows = ""
   for seed in 0..20 {
@@ -298,7 +387,7 @@ test "the model's summaries have every kind of line" {
   lines = List
     .filled_by(20, seed => model.make_run(u64(seed)))
     .flat_map(made => model_summary.expected_lines(made, 3) + made.warnings)
-  for mark in [
+  marks = [
     "restarts replaced",
     "whole visits",
     "inside from the start",
@@ -307,7 +396,7 @@ test "the model's summaries have every kind of line" {
     "frames so far",
     "replaces all of",
     "no `end` line",
-  ] {
-    expect lines.any(line => line.contains(mark))
-  }
+  ]
+
+  expect marks.filter(mark => not lines.any(line => line.contains(mark))) == []
 }

@@ -66,26 +66,61 @@ fn simulate_log(edit frames: List<Snapshot>, edit rng: random.Rng) -> Text {
   var held: Snapshot = frames.last() else Set()
   var logged: Snapshot = if resumes { held } else { Set() }
   var log = "{if resumes { "resume" } else { "start" }} {first_frame + frames.size}\n"
-  for _ in 0..=rng.below(25) {
-    // A contact is likelier to break than to form, or no molecule would ever be outside.
-    held.retain(_ => rng.below(4) > 0)
-    for _ in 0..rng.below(4) { held.add((molecules[rng.below(3)], 1 + rng.below(7))) }
-    log.add(changes(first_frame + frames.size, logged, held))
+
+  // A restart may crash before it has finished a frame.
+  length = if not frames.is_empty() and rng.below(6) == 0 { 0 } else { 1 + rng.below(40) }
+  is_quiet = rng.below(4) == 0
+  for _ in 0..length {
+    if not is_quiet or rng.below(4) == 0 { stir(edit held, edit rng) }
+    log.add(shuffled_changes(first_frame + frames.size, logged, held, edit rng))
     logged = held
     frames.push(held)
   }
 
   next = first_frame + frames.size
-  if rng.below(3) > 0 { return "{log}end {next - 1}\n" }
+  if length > 0 and rng.below(3) > 0 { return "{log}end {next - 1}\n" }
 
   // It crashes in a frame where every contact has broken, and none has formed yet.
-  "{log}{changes(next, held, Set())}{next} Z + 99\n{next} A +"
+  "{log}{changes(next, logged, Set()).join("")}{next} Z + 99\n{next} A +"
 }
 
-fn changes(frame: Int, before: Snapshot, after: Snapshot) -> Text {
+// A contact is likelier to break than to form, or no molecule would ever be outside.
+fn stir(edit held: Snapshot, edit rng: random.Rng) {
+  held.retain(_ => rng.below(4) > 0)
+  for _ in 0..rng.below(4) { held.add(draw_contact(edit rng)) }
+}
+
+fn draw_contact(edit rng: random.Rng) -> (Text, Int) { (molecules[rng.below(3)], 1 + rng.below(7)) }
+
+// The lines come in any order, and now and then a contact changes and changes back.
+fn shuffled_changes(frame: Int, before: Snapshot, after: Snapshot, edit rng: random.Rng) -> Text {
+  var midway = before
+  if rng.below(5) == 0 {
+    contact = draw_contact(edit rng)
+    if before.has(contact) { _ = midway.swap_remove(contact) } else { midway.add(contact) }
+  }
+
+  var lines = changes(frame, midway, after)
+  rng.shuffle(edit lines)
+  (changes(frame, before, midway) + lines).join("")
+}
+
+fn changes(frame: Int, before: Snapshot, after: Snapshot) -> List<Text> {
   broken = before.difference(after).map(((molecule, part)) => "{frame} {molecule} - {part}\n")
   formed = after.difference(before).map(((molecule, part)) => "{frame} {molecule} + {part}\n")
-  (broken + formed).join("")
+  broken + formed
+}
+
+// Returns a whole log of the frames in `from..until`, with no crash.
+pub fn plain_log(frames: [Snapshot], from: Int, until: Int, resumes: Bool = false) -> Text {
+  var log = "{if resumes { "resume" } else { "start" }} {first_frame + from}\n"
+  var logged: Snapshot = if resumes { frames[from - 1] } else { Set() }
+  for at in from..until {
+    log.add(changes(first_frame + at, logged, frames[at]).join(""))
+    logged = frames[at]
+  }
+
+  "{log}end {first_frame + until - 1}\n"
 }
 
 // For each frame: "in", "" for outside, or the gates that the molecule holds.
