@@ -16,10 +16,15 @@ pub fn Visit.frames(self) -> Int { @until - @stay.began }
 
 // A molecule that's away has no track, so memory doesn't grow with the length of the run.
 pub type Occupancy {
-  pocket: Text,
+  pub readonly pocket: Text,
   tracks: Map<Text, Track> = Map(),
   pub readonly latest_frame: Frame? = none,
 }
+  claim every name: Text {
+    if @stay(name) is some(stay) {
+      @latest_frame is some(latest) and stay.began <= stay.last_reached <= latest
+    }
+  }
 
 pub fn Occupancy.new(pocket: Str) -> Occupancy { Occupancy { pocket } }
 
@@ -30,11 +35,35 @@ pub spec fn Occupancy.is_before(self, frame: Frame) -> Bool {
 // Returns the molecule's visit, if one is going on.
 pub fn Occupancy.stay(self, molecule: Str) -> Stay? { (try @tracks.get(molecule)).stay() }
 
+pub spec fn Occupancy.is_inside(self, molecule: Str) -> Bool {
+  @tracks.get(molecule) is some(:inside(_))
+}
+
+// Says that a frame has taken the molecule to `place`, or if that's none, has left it where it was.
+pub spec fn Occupancy.has_moved(
+  self,
+  before: Occupancy,
+  frame: Frame,
+  molecule: Str,
+  place: Place?,
+) -> Bool {
+  was_inside = before.is_inside(molecule)
+  @is_inside(molecule) == (place is some(:inner) or (place is none and was_inside))
+    and track.is_next_stay(
+      before.stay(molecule),
+      @stay(molecule),
+      frame,
+      arrives: place is some(:inner) and not was_inside,
+      is_outside: place is some(:outside),
+    )
+}
+
 // Takes a new frame, in which a molecule that isn't in `moves` is where it was before. Returns the
 // visits that end in that frame.
 pub fn Occupancy.advance(edit self, frame: Frame, moves: Map<Text, Place>) -> List<Visit> {
   proved require @is_before(frame)  // No frame is counted twice.
   claim @latest_frame == frame
+  claim every name: Text { @has_moved(old self, frame, name, moves.get(name)) }
 
   // A molecule is only displaced as it leaves, by another that came later and is inside now.
   claim every visit in result {
@@ -46,6 +75,24 @@ pub fn Occupancy.advance(edit self, frame: Frame, moves: Map<Text, Place>) -> Li
     }
   }
 
+  // However `last_reached` is worked out, nobody is displaced by a molecule that was there first.
+  claim every visit in result {
+    if visit.ending is :departed(_, some(other)) {
+      @stay(other) is some(stay) and visit.stay.began < stay.began <= frame
+    }
+  }
+
+  // No displacement is missed, and of the molecules that qualify, the latest to come is named.
+  claim every visit in result {
+    every name: Text {
+      if @is_inside(name) and @stay(name) is some(stay) and stay.began > visit.stay.last_reached {
+        visit.ending is :departed(_, some(other))
+          and @stay(other) is some(named)
+          and named.began >= stay.began
+      }
+    }
+  }
+
   // Naming the newcomer changes nothing else about the visits that ended.
   claim every name: Text {
     result.count(visit => visit.molecule == name)
@@ -54,6 +101,7 @@ pub fn Occupancy.advance(edit self, frame: Frame, moves: Map<Text, Place>) -> Li
 
   claim every visit in result {
     visit.ending is :departed(_, _)
+      and visit.pocket == @pocket
       and visit.until == frame
       and (old self).stay(visit.molecule) == visit.stay
   }
@@ -67,6 +115,9 @@ pub fn Occupancy.advance(edit self, frame: Frame, moves: Map<Text, Place>) -> Li
 }
 
 fn Occupancy.move_all(edit self, frame: Frame, moves: Map<Text, Place>) -> List<Visit> {
+  proved require @is_before(frame)
+  claim every name: Text { @has_moved(old self, frame, name, moves.get(name)) }
+
   // A molecule is visiting from when it reaches the inner contacts until it's outside.
   claim every name: Text {
     (@stay(name) is not none) == match moves.get(name) {
@@ -84,18 +135,21 @@ fn Occupancy.move_all(edit self, frame: Frame, moves: Map<Text, Place>) -> List<
 
   claim every visit in result {
     visit.ending is :departed(_, none)
+      and visit.pocket == @pocket
       and moves.get(visit.molecule) == :outside
       and visit.until == frame
       and (old self).stay(visit.molecule) == visit.stay
   }
 
+  untracked: Track = if @latest_frame is none { :unseen } else { :away }
+  @latest_frame = frame
   var visits = List<Visit>()
   for molecule, place in moves {
     invariant every name: Text {
-      if _rest.has(name) or not moves.has(name) { @stay(name) == (old self).stay(name) }
+      @has_moved(old self, frame, name, if _rest.has(name) { none } else { moves.get(name) })
     }
 
-    if @move(frame, molecule, place) is some(departure) {
+    if @move(frame, molecule, place, untracked) is some(departure) {
       visits.push(Visit {
         pocket: @pocket,
         molecule,
@@ -106,7 +160,6 @@ fn Occupancy.move_all(edit self, frame: Frame, moves: Map<Text, Place>) -> List<
     }
   }
 
-  @latest_frame = frame
   visits.sort_by(visit => visit.molecule[..])
   visits
 }
@@ -128,6 +181,12 @@ fn Occupancy.newest_inside(self) -> Arrival? {
     @tracks.get(newest.molecule) is some(:inside(stay)) and stay.began == newest.began
   }
 
+  claim every name: Text {
+    if @tracks.get(name) is some(:inside(stay)) {
+      result is some(newest) and newest.began >= stay.began
+    }
+  }
+
   var newest: Arrival? = none
   for molecule, followed in @tracks {
     :inside(stay) = followed else continue
@@ -141,9 +200,24 @@ fn Occupancy.newest_inside(self) -> Arrival? {
   newest
 }
 
-fn Occupancy.move(edit self, frame: Frame, molecule: Str, place: Place) -> Departure? {
-  edit followed =
-    @tracks.get_or_insert(molecule, if @latest_frame is none { :unseen } else { :away })
+// A molecule that has no track starts from `untracked`.
+fn Occupancy.move(
+  edit self,
+  frame: Frame,
+  molecule: Str,
+  place: Place,
+  untracked: Track,
+) -> Departure? {
+  proved require @latest_frame == frame and untracked.stay() is none
+  claim @has_moved(old self, frame, molecule, place)
+  claim every name: Text {
+    name == molecule or @tracks.get(name) == (old @tracks).get(name)
+  }
+
+  claim (result is not none) == ((old self).stay(molecule) is not none and place is :outside)
+  claim if result is some(departure) { (old self).stay(molecule) == departure.stay }
+
+  edit followed = @tracks.get_or_insert(molecule, untracked)
   departure = followed.move(frame, place)
   if place is :outside { _ = @tracks.swap_remove(molecule) }
   departure
@@ -152,7 +226,10 @@ fn Occupancy.move(edit self, frame: Frame, molecule: Str, place: Place) -> Depar
 // Returns the visits that are still going on in a run that stops just before `until`.
 pub fn Occupancy.unfinished(self, until: Frame) -> List<Visit> {
   claim every visit in result {
-    visit.ending is :unfinished and @stay(visit.molecule) == visit.stay
+    visit.ending is :unfinished
+      and visit.pocket == @pocket
+      and visit.until == until
+      and @stay(visit.molecule) == visit.stay
   }
 
   claim every name: Text {

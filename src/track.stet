@@ -30,6 +30,26 @@ pub fn Track.stay(self) -> Stay? {
   }
 }
 
+// The rule for what one frame does to a molecule's visit, where none means that it isn't visiting.
+// It `arrives` if it's at the inner contacts in this frame, and wasn't in the one before.
+pub spec fn is_next_stay(
+  before: Stay?,
+  after: Stay?,
+  frame: Frame,
+  arrives: Bool,
+  is_outside: Bool,
+) -> Bool {
+  if is_outside { return after is none }
+  if not arrives { return after == before }
+  some(stay) = after else return false
+  stay.last_reached == frame and match before {
+    none => stay.began == frame and stay.rattles == 0
+    some(earlier) => stay.began == earlier.began
+      and stay.entry == earlier.entry
+      and stay.rattles == earlier.rattles + 1
+  }
+}
+
 // Takes the molecule's place in a new frame, and returns the departure if that ends a visit.
 pub fn Track.move(edit self, frame: Frame, place: Place) -> Departure? {
   // A visit begins on reaching the inner contacts, and in no other way.
@@ -51,6 +71,16 @@ pub fn Track.move(edit self, frame: Frame, place: Place) -> Departure? {
   claim if result is some(departure) { (old self).stay() == departure.stay }
   claim (self is :away) == (place is :outside)
   claim (self is :inside(_)) == (place is :inner)
+
+  // Nothing else changes a stay but coming to the inner contacts, which is what `last_reached` and
+  // `rattles` record.
+  claim is_next_stay(
+    (old self).stay(),
+    @stay(),
+    frame,
+    arrives: place is :inner and (old self) is not :inside(_),
+    is_outside: place is :outside,
+  )
 
   match place {
     :outside => match replace(edit self, :away) {
