@@ -5,14 +5,62 @@ import ./track { Place }
 pub type Conflict = already_formed | not_formed
 
 pub type Contacts {
-  pocket: Pocket,
+  pub readonly pocket: Pocket,
   held: Map<Text, List<Part>> = Map(),
   changed: Set<Text> = Set(),  // The molecules whose contacts have changed since `take_moves`.
+  counted: ProofOnly<Map<Text, List<Part>>> = proof_only(Map()),  // What was held at that call.
+}
+  // No change goes unnoticed.
+  claim every name: Text { @changed.has(name) or @parts(name) == @counted_parts(name) }
+  claim every name: Text {
+    every part: Part { @parts(name).count_of(part) <= 1 }
+  }
+
+// The parts that the molecule holds now, which may be in the middle of a frame.
+pub spec fn Contacts.parts(self, molecule: Str) -> [Part] { @held.get(molecule) else [] }
+
+// The parts that it held in the last frame that was counted.
+pub spec fn Contacts.counted_parts(self, molecule: Str) -> [Part] { @counted.get(molecule) else [] }
+
+// Says that no frame has been counted since `before`.
+pub spec fn Contacts.is_in_same_frame(self, before: Contacts) -> Bool {
+  identical(@pocket, before.pocket) and identical(@counted, before.counted)
 }
 
-pub fn Contacts.new(take pocket: Pocket) -> Contacts { Contacts { pocket } }
+// Says that this one contact has formed or broken since `before`, and that no other has.
+pub spec fn Contacts.has_changed(
+  self,
+  before: Contacts,
+  molecule: Str,
+  part: Part,
+  is_formed: Bool,
+) -> Bool {
+  every name: Text {
+    every other: Part {
+      @parts(name).has(other)
+        == if name == molecule and other == part {
+          is_formed
+        } else {
+          before.parts(name).has(other)
+        }
+    }
+  }
+}
+
+pub fn Contacts.new(take pocket: Pocket) -> Contacts {
+  claim identical(result.pocket, old pocket)
+  claim every name: Text {
+    result.parts(name) == [] and result.counted_parts(name) == []
+  }
+
+  Contacts { pocket }
+}
 
 pub fn Contacts.add(edit self, molecule: Str, part: Part) {
+  claim fails == (old self).parts(molecule).has(part)
+  claim if succeeds { @has_changed(old self, molecule, part, true) }
+  claim @is_in_same_frame(old self)
+
   edit parts = @held.get_or_insert(molecule, [])
   if parts.has(part) { fail Conflict.already_formed }
   parts.push(part)
@@ -20,6 +68,10 @@ pub fn Contacts.add(edit self, molecule: Str, part: Part) {
 }
 
 pub fn Contacts.remove(edit self, molecule: Str, part: Part) {
+  claim succeeds == (old self).parts(molecule).has(part)
+  claim if succeeds { @has_changed(old self, molecule, part, false) }
+  claim @is_in_same_frame(old self)
+
   edit parts = @held.get(molecule) else fail Conflict.not_formed
   _ = parts.swap_remove(parts.find(part) else fail Conflict.not_formed)
   if parts.is_empty() { _ = @held.swap_remove(molecule) }
@@ -27,6 +79,9 @@ pub fn Contacts.remove(edit self, molecule: Str, part: Part) {
 }
 
 pub fn Contacts.remove_all(edit self) {
+  claim every name: Text { @parts(name) == [] }
+  claim @is_in_same_frame(old self)
+
   for molecule, _ in @held { @changed.add(molecule) }
   @held.clear()
 }
@@ -34,6 +89,19 @@ pub fn Contacts.remove_all(edit self) {
 // Returns the places of the molecules that may have moved. Call it once a frame is complete, since
 // a molecule that trades one contact for another within a frame hasn't left.
 pub fn Contacts.take_moves(edit self) -> Map<Text, Place> {
+  // Each molecule is given the place of the parts that it holds, unless those are as they were.
+  claim every name: Text {
+    match result.get(name) {
+      some(place) => (place is :inner) == @pocket.has_inner(@parts(name))
+        and (place is :outside) == not @pocket.has_any(@parts(name))
+      none => @parts(name) == (old self).counted_parts(name)
+    }
+  }
+
+  claim every name: Text {
+    @parts(name) == (old self).parts(name) and @counted_parts(name) == @parts(name)
+  }
+
   var moves = Map<Text, Place>()
   for molecule in @changed {
     moves[molecule] = if @held.get(molecule) is some(parts) {
@@ -44,5 +112,6 @@ pub fn Contacts.take_moves(edit self) -> Map<Text, Place> {
   }
 
   @changed.clear()
+  @counted = proof_only(@held)
   moves
 }

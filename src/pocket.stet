@@ -10,10 +10,18 @@ pub type Role = inner | surrounding(Size)
 // A gate is one or more surrounding parts that routes call by one name.
 pub data Pocket { name: Text, roles: Map<Part, Role> = Map(), gates: List<Text> = [] }
 
+pub spec fn Pocket.has_inner(self, held: [Part]) -> Bool {
+  any part in held { @roles.get(part) == :inner }
+}
+
+pub spec fn Pocket.has_any(self, held: [Part]) -> Bool {
+  any part in held { @roles.has(part) }
+}
+
 // Takes all the parts that a molecule holds in one frame.
 pub fn Pocket.place(self, held: [Part]) -> Place {
-  claim (result is :inner) == any part in held { @roles.get(part) == :inner }
-  claim (result is :outside) == every part in held { not @roles.has(part) }
+  claim (result is :inner) == @has_inner(held)
+  claim (result is :outside) == not @has_any(held)
 
   if held.any(part => @roles.get(part) is some(:inner)) { return :inner }
   if not held.any(part => @roles.has(part)) { return :outside }
