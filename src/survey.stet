@@ -1,10 +1,8 @@
 // Follows every pocket through a run.
-import ./contacts { Contacts }
-import ./occupancy { Occupancy, Visit }
+import ./occupancy { Visit }
 import ./pocket { Part, Pocket }
+import ./site { Site }
 import ./track { Frame }
-
-data Site { contacts: Contacts, occupancy: Occupancy }
 
 pub type Survey {
   sites: List<Site>,
@@ -22,21 +20,19 @@ pub fn Survey.new(pockets: [Pocket], first_frame: Frame) -> Survey {
     for part, _ in pocket.roles { sites_by_part.get_or_insert(part, []).push(position) }
   }
 
-  sites =
-    pockets.map(pocket => Site { contacts: Contacts(pocket), occupancy: Occupancy(pocket.name) })
+  sites = pockets.map(pocket => Site(pocket))
   Survey { sites, sites_by_part, first_frame, open_frame: first_frame }
 }
 
 // A contact with a part that's in no pocket is passed over.
 pub fn Survey.change_contact(edit self, molecule: Str, part: Part, is_formed: Bool) {
   for position in @sites_by_part.get(part) else return {
-    edit held = @sites[position].contacts
-    if is_formed { held.add(molecule, part) } else { held.remove(molecule, part) }
+    @sites[position].change_contact(molecule, part, is_formed)
   }
 }
 
 pub fn Survey.break_all_contacts(edit self) {
-  for edit site in @sites { site.contacts.remove_all() }
+  for edit site in @sites { site.break_all_contacts() }
 }
 
 // Counts the frames before `frame`, and adds the visits that ended in them to `visits`.
@@ -44,9 +40,7 @@ pub fn Survey.advance_to(edit self, frame: Frame, edit visits: List<Visit>) {
   if frame <= @open_frame { return }
 
   // Nothing changes in the frames after the open one, so only that one needs any work.
-  for edit site in @sites {
-    visits.append(site.occupancy.advance(@open_frame, site.contacts.take_moves()))
-  }
+  for edit site in @sites { visits.append(site.count_frame(@open_frame)) }
 
   @open_frame = frame
 }
