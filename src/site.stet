@@ -15,6 +15,8 @@ pub type Site { pub readonly contacts: Contacts, pub readonly occupancy: Occupan
       }
   }
 
+pub spec fn Site.has_part(self, part: Part) -> Bool { @contacts.pocket.roles.has(part) }
+
 // Says that only contacts have changed since `before`.
 pub spec fn Site.is_in_same_frame(self, before: Site) -> Bool {
   @contacts.is_in_same_frame(before.contacts) and identical(@occupancy, before.occupancy)

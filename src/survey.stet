@@ -5,7 +5,7 @@ import ./site { Site }
 import ./track { Frame }
 
 pub type Survey {
-  sites: List<Site>,
+  pub readonly sites: List<Site>,
   sites_by_part: Map<Part, List<Size>>,
   pub readonly first_frame: Frame,
   // The frames before this one have been counted. Changes to contacts belong to this one, and have
@@ -14,38 +14,193 @@ pub type Survey {
 }
   claim every site in @sites { site.occupancy.is_before(@open_frame) }
 
+  // A part leads to each pocket that has it, once, and to no other.
+  claim every part: Part {
+    every position: Size {
+      positions_of(@sites_by_part, part).count_of(position)
+        == Int(position < @sites.size and @sites[position].has_part(part))
+    }
+  }
+
+spec fn positions_of(index: Map<Part, List<Size>>, part: Part) -> [Size] { index.get(part) else [] }
+
+// Says that only contacts have changed since `before`, so that every visit is as it was.
+pub spec fn Survey.is_in_same_frame(self, before: Survey) -> Bool {
+  @open_frame == before.open_frame
+    and @sites.size == before.sites.size
+    and every at, site in @sites { site.is_in_same_frame(before.sites[at]) }
+}
+
+spec fn count_visits(visits: [Visit], pocket: Str, molecule: Str) -> Int {
+  visits.count(visit => visit.pocket == pocket and visit.molecule == molecule)
+}
+
+// This is 0 or 1, as no two pockets have the same name.
+spec fn count_leaving(sites: [Site], pocket: Str, molecule: Str) -> Int {
+  sites.count(site => site.occupancy.pocket == pocket and site.is_leaving(molecule))
+}
+
+// Says that the open frame of `before` has been counted at every pocket, and that `ended` has each
+// visit that ended in it once, and nothing else.
+pub spec fn Survey.has_counted(self, before: Survey, ended: [Visit]) -> Bool {
+  frame = before.open_frame
+  @sites.size == before.sites.size
+    and (every at, site in @sites { site.has_counted(before.sites[at], frame) })
+    and (every visit in ended {
+      any at, site in @sites { site.has_ended(before.sites[at], frame, visit) }
+    })
+    and every pocket: Text {
+      every name: Text {
+        count_visits(ended, pocket, name) == count_leaving(before.sites, pocket, name)
+      }
+    }
+}
+
 pub fn Survey.new(pockets: [Pocket], first_frame: Frame) -> Survey {
-  var sites_by_part = Map<Part, List<Size>>()
-  for position, pocket in pockets {
-    for part, _ in pocket.roles { sites_by_part.get_or_insert(part, []).push(position) }
+  claim result.open_frame == first_frame and result.sites.size == pockets.size
+  claim every at, site in result.sites {
+    identical(site.contacts.pocket, pockets[at]) and every name: Text {
+      site.contacts.parts(name) == [] and site.occupancy.stay(name) is none
+    }
   }
 
   sites = pockets.map(pocket => Site(pocket))
-  Survey { sites, sites_by_part, first_frame, open_frame: first_frame }
+  Survey { sites, sites_by_part: index_parts(pockets), first_frame, open_frame: first_frame }
+}
+
+fn index_parts(pockets: [Pocket]) -> Map<Part, List<Size>> {
+  claim every part: Part {
+    every at: Size {
+      positions_of(result, part).count_of(at)
+        == Int(at < pockets.size and pockets[at].roles.has(part))
+    }
+  }
+
+  var index = Map<Part, List<Size>>()
+  for position, pocket in pockets {
+    invariant every part: Part {
+      every at: Size {
+        positions_of(index, part).count_of(at) == Int(at < position and pockets[at].roles.has(part))
+      }
+    }
+
+    for added, _ in pocket.roles {
+      invariant every part: Part {
+        every at: Size {
+          positions_of(index, part).count_of(at) == Int(
+            (at < position or (at == position and not _rest.has(part)))
+              and pockets[at].roles.has(part)
+          )
+        }
+      }
+
+      index.get_or_insert(added, []).push(position)
+    }
+  }
+
+  index
 }
 
 // A contact with a part that's in no pocket is passed over.
 pub fn Survey.change_contact(edit self, molecule: Str, part: Part, is_formed: Bool) {
-  for position in @sites_by_part.get(part) else return {
+  // It's refused exactly when it contradicts what a pocket's contacts are.
+  claim fails == any site in old @sites {
+    site.has_part(part) and site.contacts.parts(molecule).has(part) == is_formed
+  }
+
+  claim @is_in_same_frame(old self)
+  claim if succeeds {
+    every at, site in @sites {
+      if site.has_part(part) {
+        site.contacts.has_changed((old @sites)[at].contacts, molecule, part, is_formed)
+      } else {
+        identical(site, (old @sites)[at])
+      }
+    }
+  }
+
+  positions = @sites_by_part.get(part) else return
+  for done, position in positions {
+    invariant @is_in_same_frame(old self)
+    invariant every at, site in @sites {
+      if positions[..done].has(at) {
+        site.contacts.has_changed((old @sites)[at].contacts, molecule, part, is_formed)
+          and (old @sites)[at].contacts.parts(molecule).has(part) != is_formed
+      } else {
+        identical(site, (old @sites)[at])
+      }
+    }
+
+    prove positions.count_of(position) == 1
+    prove not positions[..done].has(position)
+    prove (old @sites)[position].has_part(part)
+    prove identical(@sites[position], (old @sites)[position])
     @sites[position].change_contact(molecule, part, is_formed)
   }
 }
 
 pub fn Survey.break_all_contacts(edit self) {
+  claim @is_in_same_frame(old self)
+  claim every site in @sites {
+    every name: Text { site.contacts.parts(name) == [] }
+  }
+
   for edit site in @sites { site.break_all_contacts() }
 }
 
 // Counts the frames before `frame`, and adds the visits that ended in them to `visits`.
 pub fn Survey.advance_to(edit self, frame: Frame, edit visits: List<Visit>) {
+  claim @open_frame == max(old @open_frame, frame)
+  claim if frame <= old @open_frame {
+    identical(self, old self) and visits == old visits
+  } else {
+    (old visits).is_prefix_of(visits) and @has_counted(old self, visits[(old visits).size..])
+  }
+
   if frame <= @open_frame { return }
 
   // Nothing changes in the frames after the open one, so only that one needs any work.
-  for edit site in @sites { visits.append(site.count_frame(@open_frame)) }
+  for done, edit site in @sites {
+    invariant every pocket: Text {
+      every name: Text {
+        count_visits(visits[(old visits).size..], pocket, name)
+          == count_leaving((old @sites)[..done], pocket, name)
+      }
+    }
+
+    spec before = site
+    ended = site.count_frame(@open_frame)
+    prove every pocket: Text {
+      every name: Text {
+        count_visits(ended, pocket, name)
+          == Int(before.occupancy.pocket == pocket and before.is_leaving(name))
+      }
+    }
+
+    visits.append(ended)
+  }
 
   @open_frame = frame
 }
 
 // Returns the visits that were going on in the last frame that was counted.
 pub fn Survey.unfinished(self) -> List<Visit> {
+  claim every visit in result {
+    visit.ending is :unfinished
+      and visit.stay.began < visit.until
+      and visit.until == @open_frame
+      and any site in @sites {
+        site.occupancy.pocket == visit.pocket and site.occupancy.stay(visit.molecule) == visit.stay
+      }
+  }
+
+  claim every pocket: Text {
+    every name: Text {
+      count_visits(result, pocket, name) == @sites.count(
+        site => site.occupancy.pocket == pocket and site.occupancy.stay(name) is not none
+      )
+    }
+  }
+
   @sites.flat_map(site => site.occupancy.unfinished(@open_frame))
 }
