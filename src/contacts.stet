@@ -27,6 +27,10 @@ pub spec fn Contacts.is_in_same_frame(self, before: Contacts) -> Bool {
   identical(@pocket, before.pocket) and identical(@counted, before.counted)
 }
 
+pub spec fn Contacts.holds_the_same(self, before: Contacts) -> Bool {
+  every name: Text { @parts(name) == before.parts(name) }
+}
+
 // Says that this one contact has formed or broken since `before`, and that no other has.
 pub spec fn Contacts.has_changed(
   self,
@@ -98,9 +102,7 @@ pub fn Contacts.take_moves(edit self) -> Map<Text, Place> {
     }
   }
 
-  claim every name: Text {
-    @parts(name) == (old self).parts(name) and @counted_parts(name) == @parts(name)
-  }
+  claim @holds_the_same(old self) and every name: Text { @counted_parts(name) == @parts(name) }
 
   var moves = Map<Text, Place>()
   for molecule in @changed {

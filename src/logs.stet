@@ -96,6 +96,9 @@ fn read_log(
   edit run: Survey,
   report: fn(Visit) fails io.Error,
 ) -> Segment {
+  proved require log.header.frame == run.open_frame
+    and log.header.frame <= (cut else log.header.frame)
+
   var part = Segment.begin(log.header, cut, edit run) catch e {
     fail mistake_at(log.name, log.lines, e)
   }

@@ -8,7 +8,7 @@ pub data Mistake { message: Text }
 
 pub type Segment {
   // Where the next log begins. Its frames replace this one's from there on.
-  cut: Frame?,
+  pub readonly cut: Frame?,
   // The log has all of the frames before this one. A frame is only known to be complete once a
   // later line follows it, since a crash can stop the log between two changes in one frame.
   pub readonly complete_until: Frame,
@@ -17,6 +17,12 @@ pub type Segment {
 
 pub fn Segment.begin(header: Header, cut: Frame?, edit survey: Survey) -> Segment {
   require header.frame == survey.open_frame
+
+  // No frame is missing since the log before, and the logs are in order.
+  proved require header.frame == survey.open_frame and header.frame <= (cut else header.frame)
+  claim if succeeds {
+    result.complete_until == header.frame and result.cut == cut and not result.has_ended
+  }
 
   if header.keeps_contacts and header.frame == survey.first_frame {
     fail Mistake { message: "there's no earlier frame to resume from" }
@@ -52,6 +58,57 @@ pub fn read_header(text: [u8]) -> Header? {
 
 // Takes a line that's below the header, with its line ending if it has one.
 pub fn Segment.add_line(edit self, text: [u8], edit survey: Survey, edit visits: List<Visit>) {
+  // The survey has counted all the frames that it may, so a change lands in its own frame.
+  proved require survey.open_frame == @counted_until()
+  claim if succeeds {
+    survey.open_frame == min(@complete_until, @cut else @complete_until)
+  }
+
+  // Only two things show that a frame is complete: a whole line of a later frame, and `end`.
+  claim identical(self, old self)
+    or log_line.parse(text) returns line and match line {
+      :change(change) => text.ends_with("\n") and @complete_until == change.frame and not @has_ended
+      :end(frame) => @complete_until == frame + 1 and @has_ended
+      else => false
+    }
+
+  claim @complete_until >= old @complete_until and @cut == old @cut
+
+  // A whole change is refused if it's out of order or contradicts the log, and otherwise it's
+  // taken.
+  claim if log_line.parse(text) returns :change(change) and text.ends_with("\n") {
+    is_replaced = @cut is some(cut) and change.frame >= cut
+    contradicts = (old survey).is_contradicted_by(change.molecule, change.part, change.is_formed)
+    fails
+        == (old @has_ended
+          or change.frame < old @complete_until
+          or (contradicts and not is_replaced))
+      and if succeeds {
+        @complete_until == change.frame
+          and if is_replaced {
+            survey.holds_the_same(old survey)
+          } else {
+            survey.has_changed(old survey, change.molecule, change.part, change.is_formed)
+          }
+      }
+  } else {
+    survey.holds_the_same(old survey)
+  }
+
+  claim if log_line.parse(text) returns :end(frame)
+      and frame >= old @complete_until
+      and not old @has_ended {
+    succeeds and @has_ended
+  }
+
+  // Visits change only as a frame is counted, and then those that end are all passed on.
+  claim if survey.open_frame == (old survey).open_frame {
+    survey.is_in_same_frame(old survey) and visits == old visits
+  } else {
+    (old visits).is_prefix_of(visits)
+      and survey.has_counted(old survey, visits[(old visits).size..])
+  }
+
   // No frame is counted that the next log replaces, or that this one may not have in full.
   claim survey.open_frame <= max((old survey).open_frame, @complete_until)
   claim if @cut is some(cut) { survey.open_frame <= max((old survey).open_frame, cut) }

@@ -32,8 +32,7 @@ pub spec fn Site.has_counted(self, before: Site, frame: Frame) -> Bool {
   defined = before.contacts.pocket
   identical(@contacts.pocket, defined) and every name: Text {
     held = before.contacts.parts(name)
-    @contacts.parts(name) == held
-      and @contacts.counted_parts(name) == held
+    @contacts.counted_parts(name) == held
       and track.is_next_stay(
         before.occupancy.stay(name),
         @occupancy.stay(name),
@@ -55,7 +54,7 @@ pub spec fn Site.has_ended(self, before: Site, frame: Frame, visit: Visit) -> Bo
     and visit.stay.began < visit.until
     and visit.until == frame
     and if displaced_by is some(other) {
-      @contacts.pocket.has_inner(@contacts.parts(other))
+      @contacts.pocket.has_inner(before.contacts.parts(other))
         and @occupancy.stay(other) is some(stay)
         and stay.began > visit.stay.last_reached >= visit.stay.began
     }
@@ -91,6 +90,7 @@ pub fn Site.break_all_contacts(edit self) {
 pub fn Site.count_frame(edit self, frame: Frame) -> List<Visit> {
   proved require @occupancy.is_before(frame)
   claim @occupancy.latest_frame == frame and @has_counted(old self, frame)
+  claim @contacts.holds_the_same(old @contacts)
   claim every visit in result { @has_ended(old self, frame, visit) }
   claim every name: Text {
     result.count(visit => visit.molecule == name) == Int((old self).is_leaving(name))

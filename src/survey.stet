@@ -31,6 +31,35 @@ pub spec fn Survey.is_in_same_frame(self, before: Survey) -> Bool {
     and every at, site in @sites { site.is_in_same_frame(before.sites[at]) }
 }
 
+pub spec fn Survey.holds_the_same(self, before: Survey) -> Bool {
+  @sites.size == before.sites.size
+    and every at, site in @sites { site.contacts.holds_the_same(before.sites[at].contacts) }
+}
+
+// Says that this contact has changed at each pocket that has the part, and that no other has.
+pub spec fn Survey.has_changed(
+  self,
+  before: Survey,
+  molecule: Str,
+  part: Part,
+  is_formed: Bool,
+) -> Bool {
+  @sites.size == before.sites.size and every at, site in @sites {
+    if site.has_part(part) {
+      site.contacts.has_changed(before.sites[at].contacts, molecule, part, is_formed)
+    } else {
+      site.contacts.holds_the_same(before.sites[at].contacts)
+    }
+  }
+}
+
+// Says that the change forms a contact that's held, or breaks one that isn't.
+pub spec fn Survey.is_contradicted_by(self, molecule: Str, part: Part, is_formed: Bool) -> Bool {
+  any site in @sites {
+    site.has_part(part) and site.contacts.parts(molecule).has(part) == is_formed
+  }
+}
+
 spec fn count_visits(visits: [Visit], pocket: Str, molecule: Str) -> Int {
   visits.count(visit => visit.pocket == pocket and visit.molecule == molecule)
 }
@@ -103,21 +132,9 @@ fn index_parts(pockets: [Pocket]) -> Map<Part, List<Size>> {
 
 // A contact with a part that's in no pocket is passed over.
 pub fn Survey.change_contact(edit self, molecule: Str, part: Part, is_formed: Bool) {
-  // It's refused exactly when it contradicts what a pocket's contacts are.
-  claim fails == any site in old @sites {
-    site.has_part(part) and site.contacts.parts(molecule).has(part) == is_formed
-  }
-
+  claim fails == (old self).is_contradicted_by(molecule, part, is_formed)
+  claim if succeeds { @has_changed(old self, molecule, part, is_formed) }
   claim @is_in_same_frame(old self)
-  claim if succeeds {
-    every at, site in @sites {
-      if site.has_part(part) {
-        site.contacts.has_changed((old @sites)[at].contacts, molecule, part, is_formed)
-      } else {
-        identical(site, (old @sites)[at])
-      }
-    }
-  }
 
   positions = @sites_by_part.get(part) else return
   for done, position in positions {
@@ -150,7 +167,7 @@ pub fn Survey.break_all_contacts(edit self) {
 
 // Counts the frames before `frame`, and adds the visits that ended in them to `visits`.
 pub fn Survey.advance_to(edit self, frame: Frame, edit visits: List<Visit>) {
-  claim @open_frame == max(old @open_frame, frame)
+  claim @open_frame == max(old @open_frame, frame) and @holds_the_same(old self)
   claim if frame <= old @open_frame {
     identical(self, old self) and visits == old visits
   } else {
