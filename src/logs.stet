@@ -98,6 +98,8 @@ fn read_log(
 ) -> Segment {
   proved require log.header.frame == run.open_frame
     and log.header.frame <= (cut else log.header.frame)
+  proved require run.is_between_frames()
+  claim if succeeds and cut == run.open_frame { run.is_between_frames() }
 
   var part = Segment.begin(log.header, cut, edit run) catch e {
     fail mistake_at(log.name, log.lines, e)

@@ -1,4 +1,6 @@
 // Reads one log, a line at a time, and feeds the frames that are known to be complete to a survey.
+part restart_proof
+
 import ./log_line { Change, Header }
 import ./occupancy { Visit }
 import ./survey { Survey }
@@ -22,6 +24,19 @@ pub fn Segment.begin(header: Header, cut: Frame?, edit survey: Survey) -> Segmen
   proved require header.frame == survey.open_frame and header.frame <= (cut else header.frame)
   claim if succeeds {
     result.complete_until == header.frame and result.cut == cut and not result.has_ended
+  }
+
+  // It takes over the contacts of the frame before, with none from a frame that it replaces.
+  proved require survey.is_between_frames()
+
+  // A header leaves every visit as it is. After `start`, the contacts have to be listed again.
+  claim survey.is_in_same_frame(old survey)
+  claim if header.keeps_contacts or cut == header.frame {
+    identical(survey, old survey)
+  } else {
+    every site in survey.sites {
+      every name: Text { site.contacts.parts(name) == [] }
+    }
   }
 
   if header.keeps_contacts and header.frame == survey.first_frame {
@@ -116,6 +131,10 @@ pub fn Segment.add_line(edit self, text: [u8], edit survey: Survey, edit visits:
   // Once the next log's first frame is reached, this one's lines have no effect.
   claim if @cut is some(cut) and old @complete_until >= cut and (old survey).open_frame >= cut {
     identical(survey, old survey) and visits == old visits
+  }
+
+  claim if @cut == survey.open_frame and (old survey).open_frame < survey.open_frame {
+    survey.is_between_frames()
   }
 
   if not text.ends_with("\n") and not @has_ended and not @is_valid_end(text) {

@@ -31,6 +31,15 @@ pub spec fn Survey.is_in_same_frame(self, before: Survey) -> Bool {
     and every at, site in @sites { site.is_in_same_frame(before.sites[at]) }
 }
 
+// Says that no contact has changed since the last frame that was counted.
+pub spec fn Survey.is_between_frames(self) -> Bool {
+  every site in @sites {
+    every name: Text {
+      site.contacts.parts(name) == site.contacts.counted_parts(name)
+    }
+  }
+}
+
 pub spec fn Survey.holds_the_same(self, before: Survey) -> Bool {
   @sites.size == before.sites.size
     and every at, site in @sites { site.contacts.holds_the_same(before.sites[at].contacts) }
@@ -87,6 +96,7 @@ pub spec fn Survey.has_counted(self, before: Survey, ended: [Visit]) -> Bool {
 
 pub fn Survey.new(pockets: [Pocket], first_frame: Frame) -> Survey {
   claim result.open_frame == first_frame and result.sites.size == pockets.size
+  claim result.is_between_frames()
   claim every at, site in result.sites {
     identical(site.contacts.pocket, pockets[at]) and every name: Text {
       site.contacts.parts(name) == [] and site.occupancy.stay(name) is none

@@ -1,0 +1,90 @@
+// Proves that a restart by itself neither ends a visit nor begins one. The program never calls
+// this.
+part of segment
+
+import ./pocket { Part }
+
+pub data Contact { molecule: Text, part: Part }
+
+// Says that the listing has just those of a pocket's contacts that the survey holds, in any order.
+pub spec fn lists_what_is_held(listed: [Contact], survey: Survey) -> Bool {
+  every site in survey.sites {
+    every contact: Contact {
+      if site.has_part(contact.part) {
+        listed.has(contact) == site.contacts.parts(contact.molecule).has(contact.part)
+      }
+    }
+  }
+}
+
+// Goes through the first frame of a restart in which no molecule has moved. Returns the visits that
+// end in it.
+pub fn restart_in_place(header: Header, listed: [Contact], edit survey: Survey) -> List<Visit> {
+  proved require header.frame == survey.open_frame and survey.is_between_frames()
+  proved require if header.keeps_contacts {
+    listed.is_empty()
+  } else {
+    lists_what_is_held(listed, survey)
+  }
+
+  claim if succeeds { result.is_empty() and survey.open_frame == header.frame + 1 }
+  claim every at, site in survey.sites {
+    every name: Text {
+      site.occupancy.stay(name) == (old survey).sites[at].occupancy.stay(name)
+    }
+  }
+
+  _ = Segment.begin(header, none, edit survey)
+  for done, formed in listed {
+    invariant survey.is_in_same_frame(old survey)
+    invariant if header.keeps_contacts {
+      survey.holds_the_same(old survey)
+    } else {
+      lists_what_is_held(listed[..done], survey)
+    }
+
+    survey.change_contact(formed.molecule, formed.part, true)
+  }
+
+  prove every site in survey.sites {
+    every name: Text {
+      every held: Part {
+        if site.has_part(held) {
+          listed.has(Contact { molecule: name, part: held }) == site.contacts.parts(name).has(held)
+            or header.keeps_contacts
+        }
+      }
+    }
+  }
+
+  prove every site in survey.sites {
+    every name: Text {
+      every held: Part {
+        if site.has_part(held) {
+          site.contacts.parts(name).has(held) == site.contacts.counted_parts(name).has(held)
+        }
+      }
+    }
+  }
+
+  prove every site in survey.sites {
+    every name: Text {
+      site.contacts.pocket.has_inner(site.contacts.parts(name))
+          == site.contacts.pocket.has_inner(site.contacts.counted_parts(name))
+        and site.contacts.pocket.has_any(site.contacts.parts(name))
+          == site.contacts.pocket.has_any(site.contacts.counted_parts(name))
+    }
+  }
+
+  prove every site in survey.sites {
+    every name: Text { not site.is_leaving(name) }
+  }
+
+  var visits = List<Visit>()
+  survey.advance_to(header.frame + 1, edit visits)
+  prove if visits.size > 0 {
+    any site in (old survey).sites { site.is_leaving(visits[0].molecule) }
+  }
+
+  visits
+}
