@@ -7,9 +7,15 @@ pub data Statistics { shortest: Int, median: Text, mean: Text, longest: Int }
 
 pub fn Lengths.new() -> Lengths { Lengths {} }
 
-pub fn Lengths.add(edit self, frames: Int) { @counts.increment(frames) }
+pub fn Lengths.add(edit self, frames: Int) { @counts.get_or_insert(frames, 0) += 1 }
 
-pub fn Lengths.count(self) -> Int { @counts.values().sum() }
+pub spec fn Lengths.counted(self) -> Int { @counts.values().sum() }
+
+pub fn Lengths.count(self) -> Int {
+  claim result == @counted()
+
+  @counts.values().sum()
+}
 
 pub fn Lengths.statistics(self) -> Statistics? {
   ascending = @counts.keys().sorted()

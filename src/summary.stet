@@ -39,14 +39,34 @@ pub type Summary {
 
 pub fn Summary.new(top: Top) -> Summary { Summary { top } }
 
+spec fn Summary.count_of(self, kind: Kind) -> Int {
+  if @stays.get(kind) is some(stays) { stays.lengths.counted() } else { 0 }
+}
+
 pub fn Summary.add(edit self, visit: Visit) {
+  // An unfinished visit adds nothing to the departures, their routes or the displacements.
+  claim if visit.ending is :unfinished {
+    @unfinished == old @unfinished + [visit]
+      and identical(@routes_out, old @routes_out)
+      and @displacements == old @displacements
+      and @first_displacements == old @first_displacements
+  } else {
+    @unfinished == old @unfinished
+      and @routes_out.values().sum() == (old @routes_out).values().sum() + 1
+  }
+
+  // Its length is counted once, in one row.
+  claim every kind: Kind {
+    @count_of(kind) == (old self).count_of(kind) + Int(kind == kind_of(visit))
+  }
+
   edit stays = @stays.get_or_insert(kind_of(visit), Stays {})
   stays.lengths.add(visit.frames())
   stays.rattles += visit.stay.rattles
-  @routes_in.increment(visit.stay.entry.label())
+  @routes_in.get_or_insert(visit.stay.entry.label(), 0) += 1
   match visit.ending {
     :departed(exit, displaced_by) => {
-      @routes_out.increment(exit.label())
+      @routes_out.get_or_insert(exit.label(), 0) += 1
       if displaced_by is some(newcomer) {
         @add_displacement(Displacement { frame: visit.until, newcomer, displaced: visit.molecule })
       }
