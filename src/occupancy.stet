@@ -141,7 +141,7 @@ fn Occupancy.move_all(edit self, frame: Frame, moves: Map<Text, Place>) -> List<
       and (old self).stay(visit.molecule) == visit.stay
   }
 
-  untracked: Track = if @latest_frame is none { :unseen } else { :away }
+  is_first = @latest_frame is none
   @latest_frame = frame
   var visits = List<Visit>()
   for molecule, place in moves {
@@ -149,7 +149,7 @@ fn Occupancy.move_all(edit self, frame: Frame, moves: Map<Text, Place>) -> List<
       @has_moved(old self, frame, name, if _rest.has(name) { none } else { moves.get(name) })
     }
 
-    if @move(frame, molecule, place, untracked) is some(departure) {
+    if @move(frame, molecule, place, is_first) is some(departure) {
       visits.push(Visit {
         pocket: @pocket,
         molecule,
@@ -200,15 +200,15 @@ fn Occupancy.newest_inside(self) -> Arrival? {
   newest
 }
 
-// A molecule that has no track starts from `untracked`.
+// `is_first` says that this is the run's first frame.
 fn Occupancy.move(
   edit self,
   frame: Frame,
   molecule: Str,
   place: Place,
-  untracked: Track,
+  is_first: Bool,
 ) -> Departure? {
-  proved require @latest_frame == frame and untracked.stay() is none
+  proved require @latest_frame == frame
   claim @has_moved(old self, frame, molecule, place)
   claim every name: Text {
     name == molecule or @tracks.get(name) == (old @tracks).get(name)
@@ -217,7 +217,7 @@ fn Occupancy.move(
   claim (result is not none) == ((old self).stay(molecule) is not none and place is :outside)
   claim if result is some(departure) { (old self).stay(molecule) == departure.stay }
 
-  edit followed = @tracks.get_or_insert(molecule, untracked)
+  edit followed = @tracks.get_or_insert(molecule, if is_first { :unseen } else { :away })
   departure = followed.move(frame, place)
   if place is :outside { _ = @tracks.swap_remove(molecule) }
   departure
