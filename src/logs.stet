@@ -24,6 +24,8 @@ pub data Coverage { first: Frame, until: Frame, replaced_frames: i128, warnings:
 unique type Log { name: Text, reader: io.Reader, lines: streams.LineReader, header: Header }
 
 fn open_log(file: cli.FileOrDash) -> Log {
+  claim if succeeds { next_line never failed }
+
   name = if file.file() is none { "standard input" } else { file.text() }
   var reader = io.reader_or_stdin(file.path()), lines = streams.LineReader.new(system.no_limit)
   while next_line(edit lines, edit reader) {
@@ -43,6 +45,12 @@ fn next_line(edit lines: streams.LineReader, edit reader: io.Reader) -> Bool {
 
 // Passes each visit to `report` as it ends, and then the unfinished ones.
 pub fn read_run(pockets: [Pocket], files: Files, report: fn(Visit) fails io.Error) -> Coverage {
+  // A log that's refused, or that can't be read to its end, is never passed off as one that
+  // crashed.
+  claim if succeeds {
+    Segment.begin never failed and Segment.add_line never failed and next_line never failed
+  }
+
   var log = open_log(files[0]), run = Survey(pockets, log.header.frame)
   var replaced_frames: i128 = 0, warnings = List<Text>()
 
@@ -99,6 +107,10 @@ fn read_log(
   proved require log.header.frame == run.open_frame
     and log.header.frame <= (cut else log.header.frame)
   proved require run.is_between_frames()
+  claim if succeeds {
+    Segment.begin never failed and Segment.add_line never failed and next_line never failed
+  }
+
   claim if succeeds and cut == run.open_frame { run.is_between_frames() }
 
   var part = Segment.begin(log.header, cut, edit run) catch e {

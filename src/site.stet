@@ -45,19 +45,29 @@ pub spec fn Site.has_counted(self, before: Site, frame: Frame) -> Bool {
 }
 
 // Says that the visit was going on here `before`, and ended in the frame that was counted since.
-// Any molecule that it names as its displacer came later, and holds an inner contact.
 pub spec fn Site.has_ended(self, before: Site, frame: Frame, visit: Visit) -> Bool {
+  opaque
   :departed(_, displaced_by) = visit.ending else return false
   visit.pocket == before.occupancy.pocket
     and before.occupancy.stay(visit.molecule) == visit.stay
     and before.is_leaving(visit.molecule)
-    and visit.stay.began < visit.until
+    and visit.stay.began <= visit.stay.last_reached < visit.until
     and visit.until == frame
-    and if displaced_by is some(other) {
-      @contacts.pocket.has_inner(before.contacts.parts(other))
-        and @occupancy.stay(other) is some(stay)
-        and stay.began > visit.stay.last_reached >= visit.stay.began
-    }
+    and @is_latest_newcomer(displaced_by, after: visit.stay.last_reached)
+}
+
+// Of the molecules that hold an inner contact on a visit that began after that frame, says that
+// `named` came last, or if it's none, that there isn't any.
+pub spec fn Site.is_latest_newcomer(self, named: Text?, after: Frame) -> Bool {
+  some(newcomer) = named else return every name: Text { @inside_since(name) <= after }
+  @inside_since(newcomer) > after
+    and every name: Text { @inside_since(name) <= @inside_since(newcomer) }
+}
+
+// When the molecule's visit began, or -1 if it held no inner contact in the last counted frame.
+pub spec fn Site.inside_since(self, molecule: Str) -> Int {
+  if not @contacts.pocket.has_inner(@contacts.counted_parts(molecule)) { return -1 }
+  @occupancy.stay(molecule)?.began else -1
 }
 
 pub fn Site.new(defined: Pocket) -> Site {
