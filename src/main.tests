@@ -109,6 +109,16 @@ test "each pocket has its own part of the summary, in the order of the definitio
   })
 }
 
+test "ten displacements are listed, unless --top says otherwise" with scenarios {
+  // In each frame, a new molecule takes the place of the one before.
+  swaps = List.filled_by(12, at => "{at + 1} M{at} - 1,{at + 1} M{at + 1} + 1,").join("")
+  log = "start 0,0 M0 + 1,{swaps}end 20,"
+  with_tool(() => {
+    expect run_on(log).stdout.contains("M10 displaced M9     10\n  and 2 more\n")
+    expect run_on(log, "--top 11").stdout.contains("M11 displaced M10     11\n  and 1 more\n")
+  })
+}
+
 test "a crash in the middle of a frame or a line isn't a departure" with scenarios {
   with_tool(() => {
     // The whole frame would have been "15 A - 1" and "15 A + 2".
