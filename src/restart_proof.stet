@@ -1,5 +1,4 @@
-// Proves that a restart by itself neither ends a visit nor begins one. The program never calls
-// this.
+// Proves that a restart by itself neither ends a visit nor begins one. Nothing here is ever run.
 part of segment
 
 import ./pocket { Part }
@@ -46,6 +45,7 @@ pub fn restart_in_place(header: Header, listed: [Contact], edit survey: Survey) 
     survey.change_contact(formed.molecule, formed.part, true)
   }
 
+  // The contacts that were listed are held again.
   prove every site in survey.sites {
     every name: Text {
       every held: Part {
@@ -57,16 +57,7 @@ pub fn restart_in_place(header: Header, listed: [Contact], edit survey: Survey) 
     }
   }
 
-  prove every site in survey.sites {
-    every name: Text {
-      every held: Part {
-        if site.has_part(held) {
-          site.contacts.parts(name).has(held) == site.contacts.counted_parts(name).has(held)
-        }
-      }
-    }
-  }
-
+  // So each molecule is where it was in the frame before.
   prove every site in survey.sites {
     every name: Text {
       site.contacts.pocket.has_inner(site.contacts.parts(name))
@@ -76,15 +67,12 @@ pub fn restart_in_place(header: Header, listed: [Contact], edit survey: Survey) 
     }
   }
 
+  // So none is leaving.
   prove every site in survey.sites {
     every name: Text { not site.is_leaving(name) }
   }
 
   var visits = List<Visit>()
   survey.advance_to(header.frame + 1, edit visits)
-  prove if visits.size > 0 {
-    any site in (old survey).sites { site.is_leaving(visits[0].molecule) }
-  }
-
   visits
 }

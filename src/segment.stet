@@ -89,27 +89,29 @@ pub fn Segment.add_line(edit self, text: [u8], edit survey: Survey, edit visits:
 
   claim @complete_until >= old @complete_until and @cut == old @cut
 
-  // A whole change is refused if it's out of order or contradicts the log, and otherwise it's
-  // taken.
+  // A whole change is refused just when it's out of order, or contradicts a frame that counts.
   claim if log_line.parse(text) returns :change(change) and text.ends_with("\n") {
+    is_late = old @has_ended or change.frame < old @complete_until
     is_replaced = @cut is some(cut) and change.frame >= cut
     contradicts = (old survey).is_contradicted_by(change.molecule, change.part, change.is_formed)
-    fails
-        == (old @has_ended
-          or change.frame < old @complete_until
-          or (contradicts and not is_replaced))
-      and if succeeds {
-        @complete_until == change.frame
-          and if is_replaced {
-            survey.holds_the_same(old survey)
-          } else {
-            survey.has_changed(old survey, change.molecule, change.part, change.is_formed)
-          }
-      }
+    fails == (is_late or (contradicts and not is_replaced))
+  }
+
+  // Otherwise it's made, unless the next log replaces its frame. No other line changes a contact.
+  claim if log_line.parse(text) returns :change(change) and text.ends_with("\n") {
+    if succeeds {
+      @complete_until == change.frame
+        and if @cut is some(cut) and change.frame >= cut {
+          survey.holds_the_same(old survey)
+        } else {
+          survey.has_changed(old survey, change.molecule, change.part, change.is_formed)
+        }
+    }
   } else {
     survey.holds_the_same(old survey)
   }
 
+  // An `end` that fits the lines above it is taken, with or without its line ending.
   claim if log_line.parse(text) returns :end(frame)
       and frame >= old @complete_until
       and not old @has_ended {
@@ -133,6 +135,7 @@ pub fn Segment.add_line(edit self, text: [u8], edit survey: Survey, edit visits:
     identical(survey, old survey) and visits == old visits
   }
 
+  // The next log takes over with no change left over from this one.
   claim if @cut == survey.open_frame and (old survey).open_frame < survey.open_frame {
     survey.is_between_frames()
   }
