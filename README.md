@@ -47,11 +47,20 @@ Frames are numbered one by one through the whole run, and lines are in order of 
 - B **displaces** A if B holds an inner contact in the frame when A's visit ends, and B's visit began after A last came to the inner contacts.
 
 ## What's proved, and what's tested
-These are proved for every input:
-- A molecule is at the inner contacts exactly when it holds an inner part, and is outside exactly when it holds none of the pocket's parts.
-- Given where the molecules are in a frame, a visit begins only at the inner contacts, and goes on as the same visit until its molecule is outside. It then gives one departure, and nothing else gives one.
-- Each visit that's still going on at the end is listed once, as unfinished, and is never put in the summary's rows for finished stays or given a departure's CSV fields.
-- A pocket never counts a frame twice or out of order. Given where the next log begins, no line of a log counts a frame from there on.
-- A molecule is only named as displacing another that has just left, and only if it came later and is at the inner contacts.
+The proofs begin with the pockets' definitions and the logs' lines as they've been parsed, and go as far as the visits that each line gives. These hold for every input:
+- **Contacts.** A change forms or breaks just its own contact, at every pocket that has the part. It's refused exactly when it's out of order, or contradicts a pocket's contacts in a frame that no restart replaces.
+- **Visits.** In each frame that's counted, at every pocket, a visit begins exactly when a molecule that isn't visiting holds an inner contact. It goes on as the same visit until the molecule holds none of the pocket's parts, and each return to the inner contacts adds one rattle.
+- **Departures.** Each visit that ends gives one departure, in that frame, and nothing else gives one. The visits that are still going on at the end are each listed once, as unfinished. Every stay is at least one frame.
+- **Crashes.** A frame is only counted once a whole line of a later frame, or `end`, has shown that it's complete. A change with no line ending has no effect. A run doesn't succeed if reading a log failed, or if one of its changes was refused.
+- **Restarts.** No frame is counted twice or out of order, and no line of a log counts a frame from where the next log begins. That one is only read if no frame is missing before it, and it takes over the contacts of the frame before. If its first frame has those same contacts, whether by `resume` or by listing them in any order, no visit begins, ends or changes.
+- **Displacements.** A departure names a displacer exactly when another molecule holds an inner contact then, on a visit that began after the leaver last came to the inner contacts. None that qualifies came later than the one that's named.
+- **Unfinished visits.** The summary counts each visit that it's given in one row of stays. An unfinished one adds nothing to the departures, the finished stays, the routes out or the displacements, and the status that's chosen for its CSV row comes with no departure's fields.
 
-The rest is only tested: reading the files, keeping track of contacts, handing over from one log to the next, finding gaps and half-written frames, counting rattles, naming routes, finding every displacement, the statistics and the printing. Besides examples, the CSV of random runs with restarts and crashes is compared with a plain model's, and the built program is run on six million lines.
+The rest is only tested:
+- Parsing the definitions and the lines, and so refusing malformed ones, and accepting a log's header and its join with the log before.
+- Handing each visit to the summary or the CSV, and all the printing, including the warnings and the count of replaced frames.
+- Routes, whether a visit was inside from the start, the statistics, the order of the rows, and which of two displacers that came together is named.
+
+Besides examples, the CSV, the summary and the warnings of random runs with restarts and crashes are compared with a plain model's. Short runs are also restarted at every frame, and have each frame left out and each change doubled in turn. One log is cut off at every byte, and the built program is run on six million lines.
+
+It isn't proved that the program never panics. Indexes and sums that the compiler can't prove safe are checked as it runs.
