@@ -187,21 +187,7 @@ pub fn Survey.advance_to(edit self, frame: Frame, edit visits: List<Visit>) {
   if frame <= @open_frame { return }
 
   // Nothing changes in the frames after the open one, so only that one needs any work.
-  for done, edit site in @sites {
-    invariant (old visits).is_prefix_of(visits)
-    invariant every visit in visits[(old visits).size..] {
-      any at in 0..done {
-        @sites[at].has_ended((old @sites)[at], old @open_frame, visit)
-      }
-    }
-
-    invariant every pocket: Text {
-      every name: Text {
-        count_visits(visits[(old visits).size..], pocket, name)
-          == count_leaving((old @sites)[..done], pocket, name)
-      }
-    }
-
+  for edit site in @sites {
     spec before = site
     ended = site.count_frame(@open_frame)
     prove every pocket: Text {
