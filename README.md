@@ -51,13 +51,14 @@ The proofs begin with the pockets' definitions and the logs' lines as they've be
 - **Contacts.** A change forms or breaks just its own contact, at every pocket that has the part. It's refused exactly when it's out of order, or contradicts a pocket's contacts in a frame that no restart replaces.
 - **Visits.** In each frame that's counted, at every pocket, a visit begins exactly when a molecule that isn't visiting holds an inner contact. It goes on as the same visit until the molecule holds none of the pocket's parts, and each return to the inner contacts adds one rattle.
 - **Departures.** Each visit that ends gives one departure, in that frame, and nothing else gives one. The visits that are still going on at the end are each listed once, as unfinished. Every stay is at least one frame.
-- **Crashes.** A frame is only counted once a whole line of a later frame, or `end`, has shown that it's complete. A change with no line ending has no effect. A run doesn't succeed if reading a log failed, or if one of its changes was refused.
+- **Crashes.** A frame is only counted once a whole line of a later frame, or `end`, has shown that it's complete. A change with no line ending alters no contact and completes no frame. A run doesn't succeed if reading a log failed, or if one of its changes was refused.
 - **Restarts.** No frame is counted twice or out of order, and no line of a log counts a frame from where the next log begins. That one is only read if no frame is missing before it, and it takes over the contacts of the frame before. If its first frame has those same contacts, whether by `resume` or by listing them in any order, no visit begins, ends or changes.
 - **Displacements.** A departure names a displacer exactly when another molecule holds an inner contact then, on a visit that began after the leaver last came to the inner contacts. None that qualifies came later than the one that's named.
 - **Unfinished visits.** The summary counts each visit that it's given in one row of stays. An unfinished one adds nothing to the departures, the finished stays, the routes out or the displacements, and the status that's chosen for its CSV row comes with no departure's fields.
 
 The rest is only tested:
-- Parsing the definitions and the lines, and so refusing malformed ones, and accepting a log's header and its join with the log before.
+- Parsing the definitions and the lines, and so refusing malformed ones.
+- That a good header, a good join between two logs and a last line that was cut short aren't refused.
 - Handing each visit to the summary or the CSV, and all the printing, including the warnings and the count of replaced frames.
 - Routes, whether a visit was inside from the start, the statistics, the order of the rows, and which of two displacers that came together is named.
 

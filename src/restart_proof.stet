@@ -18,8 +18,14 @@ pub spec fn lists_what_is_held(listed: [Contact], survey: Survey) -> Bool {
 
 // Goes through the first frame of a restart in which no molecule has moved. Returns the visits that
 // end in it.
-pub fn restart_in_place(header: Header, listed: [Contact], edit survey: Survey) -> List<Visit> {
+pub fn restart_in_place(
+  header: Header,
+  cut: Frame?,
+  listed: [Contact],
+  edit survey: Survey,
+) -> List<Visit> {
   proved require header.frame == survey.open_frame and survey.is_between_frames()
+  proved require if cut is some(next) { header.frame < next }  // The frame isn't replaced in turn.
   proved require if header.keeps_contacts {
     listed.is_empty()
   } else {
@@ -33,7 +39,7 @@ pub fn restart_in_place(header: Header, listed: [Contact], edit survey: Survey) 
     }
   }
 
-  _ = Segment.begin(header, none, edit survey)
+  _ = Segment.begin(header, cut, edit survey)
   for done, formed in listed {
     invariant survey.is_in_same_frame(old survey)
     invariant if header.keeps_contacts {
