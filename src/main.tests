@@ -133,6 +133,17 @@ test "a crash in the middle of a frame or a line isn't a departure" with scenari
   })
 }
 
+test "there's a warning if the `end` line may have lost digits" with scenarios {
+  with_tool(() => {
+    // The whole line would have been "end 200".
+    outcome = run_on("start 0,5 A + 1,end 20")
+    expect outcome.exit_code == 0
+    expect outcome.stdout == run_on("start 0,5 A + 1,end 20,").stdout
+    expect outcome.stderr
+      == "visits: warning: a stops in its `end` line, so the run may have gone on past frame 20\n"
+  })
+}
+
 test "a departure in the last frame of a whole log counts" with scenarios {
   with_tool(() => {
     expect run_on("start 0,1 A + 1,15 A - 1,end 15,").stdout.contains("1 departed, 0 unfinished")
