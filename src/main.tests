@@ -393,6 +393,29 @@ test "a crash at any byte makes up no departure" with scenarios {
   })
 }
 
+test "a log that's cut anywhere gives its whole report, or says that something's wrong" (
+  seed: u64,
+  quiet_frames: u16,
+) with scenarios {
+  // The frames have few digits and the run may end quietly, so a piece of a line can look right.
+  frames = short_run(seed).first_items(3)
+  var log = "start 0\n", logged: model.Snapshot = Set()
+  for frame, held in frames {
+    log.add(model.changes(frame, logged, held).join(""))
+    logged = held
+  }
+
+  log.add("end {frames.size + quiet_frames}\n")
+  with_tool(() => {
+    whole = run_drawn([log], "")
+    expect whole.exit_code == 0 and whole.stderr == ""
+    for size in 0..log.size {
+      outcome = run_drawn([log[..size]], "")
+      expect outcome == whole or outcome.stderr != ""
+    }
+  })
+}
+
 test "the model's runs have every kind of visit" {
   var rows = ""
   for seed in 0..20 {

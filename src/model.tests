@@ -105,7 +105,7 @@ fn shuffled_changes(frame: Int, before: Snapshot, after: Snapshot, edit rng: ran
   (changes(frame, before, midway) + lines).join("")
 }
 
-fn changes(frame: Int, before: Snapshot, after: Snapshot) -> List<Text> {
+pub fn changes(frame: Int, before: Snapshot, after: Snapshot) -> List<Text> {
   broken = before.difference(after).map(((molecule, part)) => "{frame} {molecule} - {part}\n")
   formed = after.difference(before).map(((molecule, part)) => "{frame} {molecule} + {part}\n")
   broken + formed
