@@ -14,7 +14,7 @@ SPEC.md leaves these open. Each says what the program does until the owner decid
 1. A visit begins only when the molecule reaches an inner contact.
 2. A visit ends when the molecule has left both the inner and the surrounding contacts, and never before. A rattle doesn't split a visit.
 3. A frame that's repeated after a restart counts once, and a restart by itself neither ends a visit nor begins one.
-4. An unfinished visit is never reported as a departure, even if a crash cut the log short.
+4. An unfinished visit is never reported as a departure, even if a crash cut the log short. A cut that may have shortened the run is never passed over in silence.
 5. Every visit is reported exactly once.
 6. A molecule is only said to be displaced if it really left, and by another that came later and was at the inner contacts then.
 7. A run with frames missing between its logs is refused, and so is a log that contradicts itself about a pocket's contacts.
@@ -23,7 +23,7 @@ SPEC.md leaves these open. Each says what the program does until the owner decid
 - Only the contacts at the end of a frame count. The order of a frame's lines matters only if one contact changes twice in it.
 - Forming a contact that's held, or breaking one that isn't, is refused. That isn't checked for parts that are in no pocket, or in frames that a restart replaces, though those lines still have to be well formed and in order.
 - A last line with no line ending is dropped as cut short, unless it's an `end` line that fits the lines above it.
-- There's a warning if the last log has no `end` line, and if a log begins at the same frame as the one before it, and so replaces all of it.
+- There's a warning if the last log has no `end` line, or one with no line ending, which may have lost digits. There's also one if a log begins at the same frame as the one before it, and so replaces all of it.
 - A log that begins before the one that's given before it is refused, as is a second `start` in one file, and a run with no complete frame.
 - If the last restart stops before the log that it replaced did, the run ends where the restart does.
 - A molecule that's among the surrounding parts in the run's first frame isn't visiting yet, and its route in begins with the parts that it holds then.

@@ -38,6 +38,7 @@ Frames are numbered one by one through the whole run, and lines are in order of 
 - A log that begins with `start` has to list, in its first frame, every contact that's held then. If a restart's log only has the changes since the frame before, begin it with `resume 80` instead.
 - A restart replaces all the earlier frames from its first one on. If frames are missing between two logs, they're refused.
 - A log with no `end` line is taken to have crashed. Its last frame may be only half written, so it's left out.
+- There's a warning unless the last log has an `end` line with a line ending, since `end 20` could be what's left of `end 200`.
 
 ## What the report means
 - A **visit** begins in the first frame in which the molecule holds an inner contact, and ends in the first in which it holds neither an inner nor a surrounding one. The stay is the difference, in frames.

@@ -67,11 +67,8 @@ pub fn read_run(pockets: [Pocket], files: Files, report: fn(Visit) fails io.Erro
     log = restart
   }
 
-  if not read_log(edit log, none, edit run, report).has_ended {
-    warnings.push(
-      "{log.name} has no `end` line, so frame {run.open_frame} may be incomplete and is left out"
-    )
-  }
+  last_part = read_log(edit log, none, edit run, report)
+  if not last_part.is_whole { warnings.push(cut_short_warning(log.name, last_part)) }
 
   if run.open_frame == run.first_frame {
     fail BadInput { message: "the run has no complete frame" }
@@ -79,6 +76,15 @@ pub fn read_run(pockets: [Pocket], files: Files, report: fn(Visit) fails io.Erro
 
   for visit in run.unfinished() { report(visit) }
   Coverage { first: run.first_frame, until: run.open_frame, replaced_frames, warnings }
+}
+
+fn cut_short_warning(name: Str, part: Segment) -> Text {
+  until = part.complete_until
+  if part.has_ended {
+    "{name} stops in its `end` line, so the run may have gone on past frame {until - 1}"
+  } else {
+    "{name} has no `end` line, so frame {until} may be incomplete and is left out"
+  }
 }
 
 fn check_order(log: Log, restart: Log) {

@@ -33,7 +33,7 @@ fn refusal(message: Str) -> CommandResult {
 }
 
 test "a visit with a rattle, from standard input" with scenarios {
-  log = "start 0\n2 A + 7\n3 A + 1\n4 A - 1\n5 A + 2\n5 A - 7\n7 A + 8\n7 A - 2\n9 A - 8\nend 20"
+  log = "start 0\n2 A + 7\n3 A + 1\n4 A - 1\n5 A + 2\n5 A - 7\n7 A + 8\n7 A - 2\n9 A - 8\nend 20\n"
   with_tool(() => {
     expect run_command("pockets -", input: log) == CommandResult {
       stdout: """
@@ -66,6 +66,7 @@ test "--csv lists every visit" with scenarios {
     4 A + 8
     6 A - 8
     end 9
+
     """
 
   with_tool(() => {
@@ -78,7 +79,7 @@ test "--csv lists every visit" with scenarios {
         """,
     }
 
-    expect run_command("pockets - --csv", input: "{log}\nx\n").exit_code == 1
+    expect run_command("pockets - --csv", input: "{log}x\n").exit_code == 1
   })
 }
 
@@ -343,7 +344,7 @@ test "a change that's logged twice is refused, if its part is in a pocket" (seed
     undamaged = run_drawn([log], "")
     for at, line in lines {
       [_, molecule, sign, part] = line.words().list() else continue
-      outcome = run_drawn([(copy lines[..at + 1] + lines[at..]).join("\n")], "")
+      outcome = run_drawn([(copy lines[..at + 1] + lines[at..]).join("\n") + "\n"], "")
       state = if sign == "+" { "already holds" } else { "doesn't hold" }
       expect outcome
         == if part == "7" {

@@ -15,6 +15,8 @@ pub type Segment {
   // later line follows it, since a crash can stop the log between two changes in one frame.
   pub readonly complete_until: Frame,
   pub readonly has_ended: Bool = false,
+  // Its `end` line has a line ending, so the frame's number can't have lost any digits.
+  pub readonly is_whole: Bool = false,
 }
 
 pub fn Segment.begin(header: Header, cut: Frame?, edit survey: Survey) -> Segment {
@@ -23,7 +25,10 @@ pub fn Segment.begin(header: Header, cut: Frame?, edit survey: Survey) -> Segmen
   // No frame is missing since the log before, and the logs are in order.
   proved require header.frame == survey.open_frame and header.frame <= (cut else header.frame)
   claim if succeeds {
-    result.complete_until == header.frame and result.cut == cut and not result.has_ended
+    result.complete_until == header.frame
+      and result.cut == cut
+      and not result.has_ended
+      and not result.is_whole
   }
 
   // It takes over the contacts of the frame before, with none from a frame that it replaces.
@@ -118,6 +123,11 @@ pub fn Segment.add_line(edit self, text: [u8], edit survey: Survey, edit visits:
     succeeds and @has_ended
   }
 
+  // But only with its line ending does it show that nothing more was cut off.
+  claim if @is_whole and not old @is_whole {
+    text.ends_with("\n") and log_line.parse(text) returns :end(_)
+  }
+
   // Visits change only as a frame is counted, and then those that end are all passed on.
   claim if survey.open_frame == (old survey).open_frame {
     survey.is_in_same_frame(old survey) and visits == old visits
@@ -158,6 +168,7 @@ pub fn Segment.add_line(edit self, text: [u8], edit survey: Survey, edit visits:
       @reach(frame)
       @complete_until = frame + 1
       @has_ended = true
+      @is_whole = text.ends_with("\n")
       survey.advance_to(@counted_until(), edit visits)
     }
   }
