@@ -24,7 +24,9 @@ pub data Coverage { first: Frame, until: Frame, replaced_frames: i128, warnings:
 unique type Log { name: Text, reader: io.Reader, lines: streams.LineReader, header: Header }
 
 fn open_log(file: cli.FileOrDash) -> Log {
-  claim if succeeds { next_line never failed }
+  claim if succeeds {
+    io.reader_or_stdin never failed and io.Reader.next never failed
+  }
 
   name = if file.file() is none { "standard input" } else { file.text() }
   var reader = io.reader_or_stdin(file.path()), lines = streams.LineReader.new(system.no_limit)
@@ -47,9 +49,8 @@ fn next_line(edit lines: streams.LineReader, edit reader: io.Reader) -> Bool {
 pub fn read_run(pockets: [Pocket], files: Files, report: fn(Visit) fails io.Error) -> Coverage {
   // A log that's refused, or that can't be read to its end, is never passed off as one that
   // crashed.
-  claim if succeeds {
-    Segment.begin never failed and Segment.add_line never failed and next_line never failed
-  }
+  claim if succeeds { Segment.begin never failed and Segment.add_line never failed }
+  claim if succeeds { open_log never failed and io.Reader.next never failed }
 
   var log = open_log(files[0]), run = Survey(pockets, log.header.frame)
   var replaced_frames: i128 = 0, warnings = List<Text>()
@@ -113,8 +114,9 @@ fn read_log(
   proved require log.header.frame == run.open_frame
     and log.header.frame <= (cut else log.header.frame)
   proved require run.is_between_frames()
+  claim if succeeds { Segment.begin never failed and Segment.add_line never failed }
   claim if succeeds {
-    Segment.begin never failed and Segment.add_line never failed and next_line never failed
+    io.Reader.next never failed and last next_line returned false
   }
 
   claim if succeeds and cut == run.open_frame { run.is_between_frames() }

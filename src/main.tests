@@ -177,6 +177,21 @@ test "a damaged log is refused" with scenarios {
   })
 }
 
+test "a log that shrinks while it's read isn't taken to have crashed" with scenarios {
+  with_tool(() => {
+    // The first log has been opened, and waits until the restart's header has come.
+    write_file("a", "start 0\n1 A + 1\n20 A - 1\n{"# padding\n".repeat(10_000)}end 30\n")
+    command = scenarios.start_command("pockets a -")
+    scenarios.wait(1s)
+    write_file("a", "start 0\n")
+    command.type_text("resume 10\nend 40\n")
+    command.close_input()
+    expect command.wait_for_exit(10s) == 2
+    expect command.stdout() == ""
+    expect command.stderr().starts_with("visits: \"a\": ")
+  })
+}
+
 test "a visit carries on across a restart" with scenarios {
   with_tool(() => {
     whole = pockets_report("start 0,2 A + 1,30 A - 1,end 40,")
