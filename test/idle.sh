@@ -1,0 +1,16 @@
+#!/bin/sh
+# Checks that the built program, $PROGRAM, spends no time on what a frame leaves unchanged. Each run
+# takes about a second, and would take minutes if every frame looked at every pocket.
+set -eu
+
+awk 'BEGIN { for (p = 1; p <= 10000; p++) printf "pocket S%d\ninner %d\n", p, p }' > pockets
+
+# Runs it on the log that the awk statements in $1 print, and expects $2 departures.
+check() {
+  awk "BEGIN { print \"start 0\"; $1 }" | timeout 30 "$PROGRAM" pockets - --csv > out
+  test "$(grep -c ',departed,' out)" = "$2"
+}
+
+# One molecule goes in and out of one pocket, and the others are never touched.
+check 'for (f = 1; f < 1000000; f += 2) { print f, "A + 1"; print f + 1, "A - 1" }
+       print "end", f' 500000
