@@ -22,6 +22,12 @@ pub spec fn Site.is_in_same_frame(self, before: Site) -> Bool {
   @contacts.is_in_same_frame(before.contacts) and identical(@occupancy, before.occupancy)
 }
 
+// Says that it has counted a frame, and that no contact has changed since.
+pub spec fn Site.is_settled(self) -> Bool {
+  @occupancy.latest_frame is not none
+    and every name: Text { @contacts.parts(name) == @contacts.counted_parts(name) }
+}
+
 // Says that the molecule is visiting, but no longer holds any of the pocket's parts.
 pub spec fn Site.is_leaving(self, molecule: Str) -> Bool {
   @occupancy.stay(molecule) is not none and not @contacts.pocket.has_any(@contacts.parts(molecule))

@@ -7,12 +7,17 @@ import ./track { Frame }
 pub type Survey {
   pub readonly sites: List<Site>,
   sites_by_part: Map<Part, List<Size>>,
+  // The positions of the sites that have to count the open frame, in order. That's all of them in
+  // the first frame, and after that just those whose contacts have changed.
+  pending: List<Size>,
   pub readonly first_frame: Frame,
   // The frames before this one have been counted. Changes to contacts belong to this one, and have
   // no effect on any visit until it's counted too.
   pub readonly open_frame: Frame,
 }
   claim every site in @sites { site.occupancy.is_before(@open_frame) }
+  claim is_ascending(@pending) and every position in @pending { position < @sites.size }
+  claim every at, site in @sites { @pending.has(at) or site.is_settled() }
 
   // A part leads to each pocket that has it, once, and to no other.
   claim every part: Part {
@@ -23,6 +28,12 @@ pub type Survey {
   }
 
 spec fn positions_of(index: Map<Part, List<Size>>, part: Part) -> [Size] { index.get(part) else [] }
+
+spec fn is_ascending(positions: [Size]) -> Bool {
+  every later in 0..positions.size {
+    every earlier in 0..later { positions[earlier] < positions[later] }
+  }
+}
 
 // Says that only contacts have changed since `before`, so that every visit is as it was.
 pub spec fn Survey.is_in_same_frame(self, before: Survey) -> Bool {
@@ -103,8 +114,13 @@ pub fn Survey.new(pockets: [Pocket], first_frame: Frame) -> Survey {
     }
   }
 
-  sites = pockets.map(pocket => Site(pocket))
-  Survey { sites, sites_by_part: index_parts(pockets), first_frame, open_frame: first_frame }
+  Survey {
+    sites: pockets.map(pocket => Site(pocket)),
+    sites_by_part: index_parts(pockets),
+    pending: List.filled_by(pockets.size, position => Size(position)),
+    first_frame,
+    open_frame: first_frame,
+  }
 }
 
 fn index_parts(pockets: [Pocket]) -> Map<Part, List<Size>> {
@@ -162,8 +178,20 @@ pub fn Survey.change_contact(edit self, molecule: Str, part: Part, is_formed: Bo
     prove not positions[..done].has(position)
     prove (old @sites)[position].has_part(part)
     prove identical(@sites[position], (old @sites)[position])
+    add_in_order(edit @pending, position)
     @sites[position].change_contact(molecule, part, is_formed)
   }
+}
+
+fn add_in_order(edit positions: List<Size>, added: Size) {
+  proved require is_ascending(positions)
+  claim is_ascending(positions)
+  claim every position: Size {
+    positions.has(position) == (position == added or (old positions).has(position))
+  }
+
+  at = positions.partition_point(position => position < added)
+  if positions.get(at) != added { positions.insert(at, added) }
 }
 
 pub fn Survey.break_all_contacts(edit self) {
@@ -172,6 +200,7 @@ pub fn Survey.break_all_contacts(edit self) {
     every name: Text { site.contacts.parts(name) == [] }
   }
 
+  @pending = List.filled_by(@sites.size, position => Size(position))
   for edit site in @sites { site.break_all_contacts() }
 }
 
@@ -187,19 +216,65 @@ pub fn Survey.advance_to(edit self, frame: Frame, edit visits: List<Visit>) {
   if frame <= @open_frame { return }
 
   // Nothing changes in the frames after the open one, so only that one needs any work.
-  for edit site in @sites {
-    spec before = site
-    ended = site.count_frame(@open_frame)
+  for done, position in @pending {
+    invariant @sites.size == (old @sites).size and (old visits).is_prefix_of(visits)
+    invariant every at, site in @sites {
+      if @pending[..done].has(at) {
+        site.has_counted((old @sites)[at], @open_frame)
+          and site.contacts.holds_the_same((old @sites)[at].contacts)
+          and site.occupancy.latest_frame == @open_frame
+      } else {
+        identical(site, (old @sites)[at])
+      }
+    }
+
+    invariant every visit in visits[(old visits).size..] {
+      any at in @pending[..done] { @sites[at].has_ended((old @sites)[at], @open_frame, visit) }
+    }
+
+    // Each molecule that was leaving has been reported, or is at a site that's still to come.
+    invariant every pocket: Text {
+      every name: Text {
+        count_visits(visits[(old visits).size..], pocket, name)
+            + count_leaving(@sites, pocket, name)
+          == count_leaving(old @sites, pocket, name)
+      }
+    }
+
+    prove not @pending[..done].has(position)
+    prove identical(@sites[position], (old @sites)[position])
+    spec before = @sites
+    ended = @sites[position].count_frame(@open_frame)
+    prove every name: Text { not @sites[position].is_leaving(name) }
     prove every pocket: Text {
       every name: Text {
         count_visits(ended, pocket, name)
-          == Int(before.occupancy.pocket == pocket and before.is_leaving(name))
+          == Int(before[position].occupancy.pocket == pocket and before[position].is_leaving(name))
+      }
+    }
+
+    prove every pocket: Text {
+      every name: Text {
+        count_visits(ended, pocket, name) + count_leaving(@sites, pocket, name)
+          == count_leaving(before, pocket, name)
       }
     }
 
     visits.append(ended)
   }
 
+  // Counting the frame at the other sites would have changed nothing.
+  prove every at, site in @sites { site.has_counted((old @sites)[at], @open_frame) }
+  prove every site in @sites { site.is_settled() }
+  prove every site in @sites {
+    every name: Text { not site.is_leaving(name) }
+  }
+
+  prove every pocket: Text {
+    every name: Text { count_leaving(@sites, pocket, name) == 0 }
+  }
+
+  @pending.clear()
   @open_frame = frame
 }
 

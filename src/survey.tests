@@ -29,3 +29,17 @@ test "a frame that isn't counted ends no visit" {
   expect visits.is_empty()
   expect survey.unfinished().map(outline) == ["P 10..15"]
 }
+
+test "pockets that were idle keep their order, and know that the first frame has passed" {
+  var survey =
+    Survey(definitions.parse("pocket P\ninner 1\npocket Q\ninner 2\npocket R\ninner 3"), 10)
+  var visits = List<Visit>()
+  for (frame, is_formed) in [(15, true), (20, false)] {
+    survey.advance_to(frame, edit visits)
+    for part in [3, 1, 2] { survey.change_contact("A", part, is_formed) }
+  }
+
+  survey.advance_to(21, edit visits)
+  expect visits.map(outline) == ["P 15..20", "Q 15..20", "R 15..20"]
+  expect visits.all(visit => visit.stay.entry is :direct)
+}
