@@ -5,9 +5,12 @@ SPEC.md leaves these open. Each says what the program does until the owner decid
 
 - **What do the logs look like?** No format is given, so README.md defines one, with a file for each restart.
 - **Which copy of a repeated frame counts?** The restart's. A restarted simulation can take another course, and only its own frames lead on to the rest of the run.
+- **What if the last restart stops before the log that it replaced did?** The run ends where the restart does, and the older log's later frames are dropped, with any departures in them. The summary counts those frames as replaced, but there's no warning of it, so `--csv` shows no sign of them.
+- **Can a restart go back to before the previous one began?** No. It's refused, since that looks the same as logs given in the wrong order. Leave out the log that was abandoned.
+- **Is a molecule that's among the surrounding parts in the run's first frame visiting?** Not yet. If it goes in, that's a whole visit, whose route in begins with the parts that it held then. But it may have been in the middle of a rattle, and then the stay was really longer.
 - **How many inner contacts have to be reached?** Any one.
 - **How brief is a rattle?** Contacts decide, and not time. A return from the surrounding parts is a rattle however long it took, and a single frame with no contact at all is a departure.
-- **What is a displacement?** A departure while a newcomer holds an inner contact. Contacts can't show cause, so a molecule that shared a roomy pocket with the newcomer for a long time counts too.
+- **What is a displacement?** A departure while a newcomer holds an inner contact. Contacts can't show cause, so a molecule that shared a roomy pocket with the newcomer for a long time counts too, and so does one that had gone to the surrounding parts long before the newcomer came. One that touches an inner part again after the newcomer came doesn't.
 - **What is a route?** The surrounding parts that were held at the two ends of the way in or out. What was touched in between is left out, so that similar routes fall into one group.
 
 ## Rules that must always hold
@@ -24,9 +27,7 @@ SPEC.md leaves these open. Each says what the program does until the owner decid
 - Forming a contact that's held, or breaking one that isn't, is refused. That isn't checked for parts that are in no pocket, or in frames that a restart replaces, though those lines still have to be well formed and in order.
 - A last line with no line ending is dropped as cut short, unless it's an `end` line that fits the lines above it.
 - There's a warning if the last log has no `end` line, or one with no line ending, which may have lost digits. There's also one if a log begins at the same frame as the one before it, and so replaces all of it.
-- A log that begins before the one that's given before it is refused, as is a second `start` in one file, and a run with no complete frame.
-- If the last restart stops before the log that it replaced did, the run ends where the restart does.
-- A molecule that's among the surrounding parts in the run's first frame isn't visiting yet, and its route in begins with the parts that it holds then.
+- A second `start` in one file is refused, as is an empty log, and a run with no complete frame.
 - A pocket needs an inner part, but no surrounding ones. It can't list a part twice.
 - If several molecules could have displaced one, the one whose visit began last is named, and a tie goes to the first by name. One newcomer can displace several.
 - All the molecules at a pocket share one set of statistics, whatever their kind.

@@ -13,9 +13,9 @@ The first run prints a summary of each pocket, with its ten commonest routes and
     S1,BEN1,departed,31,134,103,1,57 > loop,loop,
     S1,WAT9,unfinished,153,,48,0,loop,,
 
-Logs are read once and aren't held in memory, at some millions of lines a second. A log can be `-` for standard input, or a pipe such as `<(zcat run1.log.gz)`.
+Logs are read once and aren't held in memory, at some millions of lines a second. A log can be `-` for standard input, or a pipe such as `<(zcat run1.log.gz)`. The next log's header is read before a log's frames are, so each pipe needs a writer of its own: the command waits forever if one writer fills them in turn.
 
-The exit code is 1 for a mistake in the input, and 2 for a wrong command line or a file that can't be read. `--csv` prints as it reads, so its output is only complete if the code is 0.
+The exit code is 1 for a mistake in the input, and 2 for a wrong command line, a file that can't be read or output that can't be written. `--csv` prints as it reads, so its output is only complete if the code is 0.
 
 ## Pockets
 
@@ -58,11 +58,12 @@ The proofs begin with the pockets' definitions and the logs' lines as they've be
 - **Unfinished visits.** The summary counts each visit that it's given in one row of stays. An unfinished one adds nothing to the departures, the finished stays, the routes out or the displacements, and the status that's chosen for its CSV row comes with no departure's fields.
 
 The rest is only tested:
+- Splitting a log into lines, and handing each one to the proved code.
 - Parsing the definitions and the lines, and so refusing malformed ones.
 - That a good header, a good join between two logs and a last line that was cut short aren't refused.
-- Handing each visit to the summary or the CSV, and all the printing, including the warnings and the count of replaced frames.
+- Handing each visit to the summary or the CSV, and all the printing, including the warnings, the count of replaced frames and the exit code.
 - Routes, whether a visit was inside from the start, the statistics, the order of the rows, and which of two displacers that came together is named.
 
-Besides examples, the CSV, the summary and the warnings of random runs with restarts and crashes are compared with a plain model's. Short runs are also restarted at every frame, and have each frame left out and each change doubled in turn. One log is cut off at every byte, and the built program is run on six million lines.
+Besides examples, the CSV, the summary and the warnings of random runs with restarts and crashes are compared with a plain model's. Short runs are also restarted at every frame, and have each frame left out and each change doubled in turn. Short logs are cut off at every byte, and the built program is run on six million lines and on ten thousand pockets.
 
 It isn't proved that the program never panics. Indexes and sums that the compiler can't prove safe are checked as it runs.
