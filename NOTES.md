@@ -1,28 +1,27 @@
 # Notes
 
 ## Open questions
-SPEC.md leaves these open. Each says what the program does until the owner decides.
-
-- **What do the logs look like?** No format is given, so README.md defines one, with a file for each restart.
-- **Which copy of a repeated frame counts?** The restart's. A restarted simulation can take another course, and only its own frames lead on to the rest of the run.
-- **What if the last restart stops before the log that it replaced did?** The run ends where the restart does, and the older log's later frames are dropped, with any departures in them. The summary counts those frames as replaced, but there's no warning of it, so `--csv` shows no sign of them.
-- **Can a restart go back to before the previous one began?** No. It's refused, since that looks the same as logs given in the wrong order. Leave out the log that was abandoned.
-- **Is a molecule that's among the surrounding parts in the run's first frame visiting?** Not yet. If it goes in, that's a whole visit, whose route in begins with the parts that it held then. But it may have been in the middle of a rattle, and then the stay was really longer.
-- **How many inner contacts have to be reached?** Any one.
-- **How brief is a rattle?** Contacts decide, and not time. A return from the surrounding parts is a rattle however long it took, and a single frame with no contact at all is a departure.
-- **What is a displacement?** A departure while a newcomer holds an inner contact. Contacts can't show cause, so a molecule that shared a roomy pocket with the newcomer for a long time counts too, and so does one that had gone to the surrounding parts long before the newcomer came. One that touches an inner part again after the newcomer came doesn't.
-- **What is a route?** The surrounding parts that were held at the two ends of the way in or out. What was touched in between is left out, so that similar routes fall into one group.
+- **Should there be a warning if an earlier log stops in its `end` line?** Today that log is taken at its word. If its `end 1000` was cut to `end 100`, and the restart ends at frame 200, nothing says that the run once got further. The visits are the same either way.
 
 ## Rules that must always hold
 1. A visit begins only when the molecule reaches an inner contact.
 2. A visit ends when the molecule has left both the inner and the surrounding contacts, and never before. A rattle doesn't split a visit.
-3. A frame that's repeated after a restart counts once, and a restart by itself neither ends a visit nor begins one.
+3. A frame that's repeated after a restart counts once, and the restart's copy is the one that counts. A restart by itself neither ends a visit nor begins one.
 4. An unfinished visit is never reported as a departure, even if a crash cut the log short. A cut that may have shortened the run is never passed over in silence.
 5. Every visit is reported exactly once.
 6. A molecule is only said to be displaced if it really left, and by another that came later and was at the inner contacts then.
 7. A run with frames missing between its logs is refused, and so is a log that contradicts itself about a pocket's contacts.
+8. If a log completed a frame later than the last one that's reported, there's a warning that says so.
 
 ## Other rules
+- Logs have the format that README.md defines, with a file for each restart.
+- A restart from before the previous restart is refused, since that looks the same as logs given in the wrong order. Leave out the log that was abandoned.
+- The run ends where its last log does. If that's before an earlier log's last complete frame, one warning names the log that got furthest, and that frame. A tie goes to the log that was given last. It comes after the other warnings, and a refused run doesn't print it.
+- Reaching any one inner contact begins a visit.
+- A molecule that starts among the surrounding parts isn't visiting. If it goes in and leaves, that's a whole visit, whose route in begins with the parts that it held at the start.
+- Contacts decide what's a rattle, and not time. A return from the surrounding parts is a rattle however long it took, and a single frame with no contact at all is a departure.
+- A displacement has no time limit, since a newcomer can take the place of a molecule that's in mid-rattle. One that touches an inner part again after the newcomer came isn't displaced by it.
+- A route leaves out what was touched between the two ends of the way in or out, so that similar routes fall into one group.
 - Only the contacts at the end of a frame count. The order of a frame's lines matters only if one contact changes twice in it.
 - Forming a contact that's held, or breaking one that isn't, is refused. That isn't checked for parts that are in no pocket, or in frames that a restart replaces, though those lines still have to be well formed and in order.
 - A last line with no line ending is dropped as cut short, unless it's an `end` line that fits the lines above it.
