@@ -39,6 +39,7 @@ Frames are numbered one by one through the whole run, and lines are in order of 
 - A restart replaces all the earlier frames from its first one on. If frames are missing between two logs, they're refused.
 - A log with no `end` line is taken to have crashed. Its last frame may be only half written, so it's left out.
 - There's a warning unless the last log has an `end` line with a line ending, since `end 20` could be what's left of `end 200`.
+- The run ends where the last log does, even if an earlier one got further. That one's later frames are dropped, with any departures in them, and there's a warning: `the run ends at frame 419, but run1.log went on to frame 1000`.
 
 ## What the report means
 - A **visit** begins in the first frame in which the molecule holds an inner contact, and ends in the first in which it holds neither an inner nor a surrounding one. The stay is the difference, in frames.

@@ -23,6 +23,9 @@ pub data Coverage { first: Frame, until: Frame, replaced_frames: i128, warnings:
 // A log that has been read as far as its header.
 unique type Log { name: Text, reader: io.Reader, lines: streams.LineReader, header: Header }
 
+// How far a log got, with `until` just past its last complete frame.
+data Reach { name: Text, until: Frame }
+
 fn open_log(file: cli.FileOrDash) -> Log {
   claim if succeeds {
     io.reader_or_stdin never failed and io.Reader.next never failed
@@ -54,6 +57,7 @@ pub fn read_run(pockets: [Pocket], files: Files, report: fn(Visit) fails io.Erro
 
   var log = open_log(files[0]), run = Survey(pockets, log.header.frame)
   var replaced_frames: i128 = 0, warnings = List<Text>()
+  var furthest = Reach { name: log.name, until: run.first_frame }
 
   // A log can't be read until the next one's header has said which of its frames count.
   for file in files[1..] {
@@ -63,13 +67,19 @@ pub fn read_run(pockets: [Pocket], files: Files, report: fn(Visit) fails io.Erro
       warnings.push("{restart.name} replaces all of {log.name}, as it begins at the same frame")
     }
 
-    replaced_frames += read_log(edit log, restart.header.frame, edit run, report).replaced_frames()
+    part = read_log(edit log, restart.header.frame, edit run, report)
     check_no_gap(log, restart, run.open_frame)
+    replaced_frames += part.replaced_frames()
+    if part.complete_until >= furthest.until {
+      furthest = Reach { name: log.name, until: part.complete_until }
+    }
+
     log = restart
   }
 
   last_part = read_log(edit log, none, edit run, report)
   if not last_part.is_whole { warnings.push(cut_short_warning(log.name, last_part)) }
+  if run.open_frame < furthest.until { warnings.push(shortfall_warning(run.open_frame, furthest)) }
 
   if run.open_frame == run.first_frame {
     fail BadInput { message: "the run has no complete frame" }
@@ -86,6 +96,10 @@ fn cut_short_warning(name: Str, part: Segment) -> Text {
   } else {
     "{name} has no `end` line, so frame {until} may be incomplete and is left out"
   }
+}
+
+fn shortfall_warning(until: Frame, furthest: Reach) -> Text {
+  "the run ends at frame {until - 1}, but {furthest.name} went on to frame {furthest.until - 1}"
 }
 
 fn check_order(log: Log, restart: Log) {

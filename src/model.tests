@@ -34,6 +34,7 @@ pub data Run {
 
 pub fn make_run(seed: u64) -> Run {
   var rng = random.new(seed), run = Run {}, start = 0
+  var completed = List<(Int, Int)>()  // Each complete frame of each log, and that log's number.
   for number in 0..=rng.below(4) {
     previous_start = start
     start = max(start, run.frames.size - rng.below(6))
@@ -47,6 +48,7 @@ pub fn make_run(seed: u64) -> Run {
     run.frames.truncate(start)
     log = simulate_log(edit run.frames, edit rng)
     run.logs.push(log)
+    for at in start..run.frames.size { completed.push((first_frame + at, number)) }
   }
 
   last = run.logs.size - 1
@@ -54,6 +56,13 @@ pub fn make_run(seed: u64) -> Run {
     run.warnings.push(
       "log{last} has no `end` line, "
         + "so frame {first_frame + run.frames.size} may be incomplete and is left out"
+    )
+  }
+
+  last_frame = first_frame + run.frames.size - 1
+  if completed.max() is some((frame, number)) and frame > last_frame {
+    run.warnings.push(
+      "the run ends at frame {last_frame}, but log{number} went on to frame {frame}"
     )
   }
 
