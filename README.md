@@ -55,6 +55,7 @@ The proofs begin with the pockets' definitions and the logs' lines as they've be
 - **Departures.** Each visit that ends gives one departure, in that frame, and nothing else gives one. The visits that are still going on at the end are each listed once, as unfinished. Every stay is at least one frame.
 - **Crashes.** A frame is only counted once a whole line of a later frame, or `end`, has shown that it's complete. A change with no line ending alters no contact and completes no frame. A run doesn't succeed if reading a log failed, or if one of its changes was refused.
 - **Restarts.** No frame is counted twice or out of order, and no line of a log counts a frame from where the next log begins. That one is only read if no frame is missing before it, and it takes over the contacts of the frame before. If its first frame has those same contacts, whether by `resume` or by listing them in any order, no visit begins, ends or changes.
+- **Shorter runs.** A run that's accepted has read every log, and ends at the last log's last complete frame, or just before that log if it has none. Its warnings end with one that it's shorter exactly when some log completed a later frame. That warning is made from the run's end, a log that got furthest, and how far it got.
 - **Displacements.** A departure names a displacer exactly when another molecule holds an inner contact then, on a visit that began after the leaver last came to the inner contacts. None that qualifies came later than the one that's named.
 - **Unfinished visits.** The summary counts each visit that it's given in one row of stays. An unfinished one adds nothing to the departures, the finished stays, the routes out or the displacements, and the status that's chosen for its CSV row comes with no departure's fields.
 
@@ -62,7 +63,8 @@ The rest is only tested:
 - Splitting a log into lines, and handing each one to the proved code.
 - Parsing the definitions and the lines, and so refusing malformed ones.
 - That a good header, a good join between two logs and a last line that was cut short aren't refused.
-- Handing each visit to the summary or the CSV, and all the printing, including the warnings, the count of replaced frames and the exit code.
+- Handing each visit to the summary or the CSV, and all the printing, including the warnings and their wording, the count of replaced frames and the exit code.
+- Which log is named if several got equally far, and that a refused run has no warning.
 - Routes, whether a visit was inside from the start, the statistics, the order of the rows, and which of two displacers that came together is named.
 
 Besides examples, the CSV, the summary and the warnings of random runs with restarts and crashes are compared with a plain model's. Short runs are also restarted at every frame, and have each frame left out and each change doubled in turn. Short logs are cut off at every byte, and the built program is run on six million lines and on ten thousand pockets.

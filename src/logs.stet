@@ -26,6 +26,17 @@ unique type Log { name: Text, reader: io.Reader, lines: streams.LineReader, head
 // How far a log got, with `until` just past its last complete frame.
 data Reach { name: Text, until: Frame }
 
+// Says that a log of that name has been read, and got just that far.
+spec fn was_reached(reach: Reach) -> Bool {
+  any read_log(log) returned part {
+    log.name == reach.name and part.complete_until == reach.until
+  }
+}
+
+spec fn no_log_got_past(until: Frame) -> Bool {
+  every read_log returned part { part.complete_until <= until }
+}
+
 fn open_log(file: cli.FileOrDash) -> Log {
   claim if succeeds {
     io.reader_or_stdin never failed and io.Reader.next never failed
@@ -55,12 +66,38 @@ pub fn read_run(pockets: [Pocket], files: Files, report: fn(Visit) fails io.Erro
   claim if succeeds { Segment.begin never failed and Segment.add_line never failed }
   claim if succeeds { open_log never failed and io.Reader.next never failed }
 
+  // Every log is read, and the run ends where the last one does.
+  claim if succeeds {
+    read_log.calls.size == files.size
+      and last read_log returned part
+      and result.until == part.complete_until
+  }
+
+  // If any log completed a frame after the run's last, the last warning says how far they got.
+  claim if succeeds {
+    no_log_got_past(result.until) or any shortfall_warning(_, furthest) returned text {
+      no_log_got_past(furthest.until) and result.warnings.last() == text
+    }
+  }
+
+  // It's no false alarm: the log that it names did get that far, and the run didn't.
+  claim if succeeds {
+    every shortfall_warning(until, furthest) returned _ {
+      until == result.until and until < furthest.until
+    }
+  }
+
+  claim before shortfall_warning(_, furthest) { was_reached(furthest) }
+
   var log = open_log(files[0]), run = Survey(pockets, log.header.frame)
   var replaced_frames: i128 = 0, warnings = List<Text>()
   var furthest = Reach { name: log.name, until: run.first_frame }
 
   // A log can't be read until the next one's header has said which of its frames count.
   for file in files[1..] {
+    invariant no_log_got_past(furthest.until)
+    invariant furthest.until <= run.open_frame or was_reached(furthest)
+
     restart = open_log(file)
     check_order(log, restart)
     if restart.header.frame == log.header.frame {
@@ -78,6 +115,8 @@ pub fn read_run(pockets: [Pocket], files: Files, report: fn(Visit) fails io.Erro
   }
 
   last_part = read_log(edit log, none, edit run, report)
+  prove last_part.complete_until == run.open_frame
+  prove no_log_got_past(max(furthest.until, run.open_frame))
   if not last_part.is_whole { warnings.push(cut_short_warning(log.name, last_part)) }
   if run.open_frame < furthest.until { warnings.push(shortfall_warning(run.open_frame, furthest)) }
 
