@@ -45,8 +45,9 @@ Frames are numbered one by one through the whole run, and lines are in order of 
 - A **visit** begins in the first frame in which the molecule holds an inner contact, and ends in the first in which it holds neither an inner nor a surrounding one. The stay is the difference, in frames.
 - A **rattle** is a return to the inner contacts from the surrounding ones.
 - A visit is **unfinished** if it's still going on in the last frame, and **inside from the start** if it was going on in the first and then ended. Those stays were at least as long as they're shown, so they're kept apart from the **whole** ones. If there are many, the whole ones' mean is too low.
+- A molecule that's among the surrounding parts in the first frame isn't visiting. If it goes in and leaves, that's a whole visit. But the run may have begun in the middle of a rattle, so such a first stay may really have been longer.
 - A **route** names the surrounding parts that were held in the first and the last frame of the way in or out. In `57 > 99+loop`, the molecule began at part 57, and ended at both 99 and the loop. A `(direct)` route had no frame on the way, and an `(unknown)` one was before the run.
-- B **displaces** A if B holds an inner contact in the frame when A's visit ends, and B's visit began after A last came to the inner contacts.
+- B **displaces** A if B holds an inner contact in the frame when A's visit ends, and B's visit began after A last came to the inner contacts. There's no time limit, since a newcomer can take the place of a molecule that's in mid-rattle. Contacts can't show cause, so B may have had nothing to do with A's leaving: the two may have shared a roomy pocket, or A may have gone to the surrounding parts long before B came.
 
 ## What's proved, and what's tested
 The proofs begin with the pockets' definitions and the logs' lines as they've been parsed, and go as far as the visits that each line gives. These hold for every input:

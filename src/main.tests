@@ -394,6 +394,20 @@ test "a refused run has no warning that it's shorter" with scenarios {
   })
 }
 
+test "a visit from the surrounding parts is whole, and displacement has no time limit"
+    with scenarios {
+  log = "start 0,0 BEN1 + 57,5 BEN1 + 189,10 BEN1 - 189,5000 WAT2 + 190,9000 BEN1 - 57,end 9999,"
+  with_tool(() => {
+    write_file("pockets", trypsin)
+    expect run_on(log, "--csv") == listed([
+      "S1,BEN1,departed,5,9000,8995,0,57,57,WAT2", "S1,WAT2,unfinished,5000,,5000,0,(direct),,",
+    ])
+    expect model_summary.without_layout(run_on(log).stdout)
+      .has("whole visits 1 8995 8995.0 8995.0 8995 0")
+    expect pockets_report("start 0,0 BEN1 + 57,9 BEN1 - 57,end 20,") == "Pocket S1: no visits\n"
+  })
+}
+
 test "mistakes in the pockets and on the command line" with scenarios {
   with_tool(() => {
     write_file("bad", "pocket P\ninner x\n")
