@@ -50,7 +50,7 @@ Frames are numbered one by one through the whole run, and lines are in order of 
 - B **displaces** A if B holds an inner contact in the frame when A's visit ends, and B's visit began after A last came to the inner contacts. There's no time limit, since a newcomer can take the place of a molecule that's in mid-rattle. Contacts can't show cause, so B may have had nothing to do with A's leaving: the two may have shared a roomy pocket, or A may have gone to the surrounding parts long before B came.
 
 ## What's proved, and what's tested
-The proofs begin with the pockets' definitions and the logs' lines as they've been parsed, and go as far as the visits that each line gives. These hold for every input:
+The proofs begin with the pockets' definitions and the logs' lines as they've been parsed, and go as far as the visits that each line gives, and the choice to warn of a shorter run. These hold for every input:
 - **Contacts.** A change forms or breaks just its own contact, at every pocket that has the part. It's refused exactly when it's out of order, or contradicts a pocket's contacts in a frame that no restart replaces.
 - **Visits.** In each frame that's counted, at every pocket, a visit begins exactly when a molecule that isn't visiting holds an inner contact. It goes on as the same visit until the molecule holds none of the pocket's parts, and each return to the inner contacts adds one rattle.
 - **Departures.** Each visit that ends gives one departure, in that frame, and nothing else gives one. The visits that are still going on at the end are each listed once, as unfinished. Every stay is at least one frame.
