@@ -3,14 +3,14 @@ import sorted { SortedMap }
 import ./track { Frame, Track }
 
 pub data Absence {
-  since: Frame,                // The first frame with no contact.
-  track: Track,                // As it was in the frame before that.
-  displaced_by: Text? = none,  // The newcomer to name, if this turns out to be a departure.
+  since: Frame,         // The first frame with no contact.
+  track: Track,         // As it was in the frame before that.
+  displaced_by: Text?,  // The newcomer to name, if this turns out to be a departure.
 }
 
 // A return leaves nothing behind, so memory doesn't grow with the absences that were bridged.
 pub type Absences {
-  by_molecule: Map<Text, Absence> = Map(),
+  pub readonly by_molecule: Map<Text, Absence> = Map(),
   by_age: SortedMap<(Frame, Text), ()> = SortedMap.new(),
 }
   claim @by_age.is_valid()
@@ -78,12 +78,12 @@ pub fn Absences.remove_oldest(edit self, before: Int) -> (Text, Absence)? {
 test "absences come out by age and then by name, and only when they're old enough" {
   var absences = Absences()
   for (molecule, since) in [("C", 1), ("B", 2), ("D", 2), ("A", 2)] {
-    absences.add(molecule, Absence { since, track: :approaching(:direct) })
+    absences.add(molecule, Absence { since, track: :approaching(:direct), displaced_by: none })
   }
 
   // B returns, and then loses contact again.
   expect absences.remove("B")?.since == 2 and absences.remove("B") is none
-  absences.add("B", Absence { since: 5, track: :approaching(:direct) })
+  absences.add("B", Absence { since: 5, track: :approaching(:direct), displaced_by: none })
 
   var removed = List<Text>()
   while absences.remove_oldest(before: 5) is some((molecule, _)) { removed.push(molecule) }

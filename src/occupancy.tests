@@ -1,6 +1,6 @@
 // Takes a row for each molecule, such as "A . 7 in .", with a word for each frame: "." is outside,
 // "in" is inner, and any other names gates.
-fn follow(rows: [Str]) -> List<Visit> {
+fn follow(rows: [Str], grace: Grace) -> List<Visit> {
   table_of_words = rows.map(row => row.words().list())
   frames = table_of_words[0].size - 1
   var occupancy = Occupancy("P"), visits = List<Visit>()
@@ -15,14 +15,14 @@ fn follow(rows: [Str]) -> List<Visit> {
       }
     }
 
-    visits.append(occupancy.advance(frame, moves))
+    visits.append(occupancy.advance(Span { frame, until: frame + 1, grace }, moves))
   }
 
   visits + occupancy.unfinished(frames)
 }
 
-fn outlines(rows: [Str]) -> List<Text> {
-  follow(rows).map(visit => {
+fn outlines(rows: [Str], grace: Grace = 0) -> List<Text> {
+  follow(rows, grace).map(visit => {
     ending = if visit.ending is :unfinished { "unfinished" } else { "departed" }
     "{visit.molecule} {visit.stay.began}+{visit.frames()} {visit.stay.entry.label()} {ending}"
   })
@@ -42,8 +42,8 @@ test "each molecule has visits of its own" {
     ]
 }
 
-fn displacements(rows: [Str]) -> List<Text> {
-  follow(rows).filter_map(visit => {
+fn displacements(rows: [Str], grace: Grace = 0) -> List<Text> {
+  follow(rows, grace).filter_map(visit => {
     :departed(_, some(other)) = visit.ending else return none
     "{other} displaced {visit.molecule}"
   })
@@ -68,4 +68,50 @@ test "what isn't a displacement" {
   expect displacements(["A in in .", "B . in 7"]).is_empty()        // B had backed off.
   expect displacements(["A in 7 7", "B . in in"]).is_empty()        // A never left.
   expect displacements(["A in 7 in .", "B . in in in"]).is_empty()  // A got back in beside B.
+}
+
+// Returns each visit's frames, rattles, absences and routes.
+fn details(row: Str, grace: Grace) -> List<Text> {
+  follow([row], grace).map(visit => {
+    stay = visit.stay
+    exit = if visit.ending is :departed(route, _) { route.label() } else { "unfinished" }
+    "{stay.began}..{visit.until}, {stay.rattles}, {stay.absences}, {stay.entry.label()}, {exit}"
+  })
+}
+
+test "an absence as long as the grace is bridged, and a longer one is a departure" {
+  row = "A . in . . in . . ."
+  expect details(row, 2) == ["1..5, 1, 1, (direct), (direct)"]
+  expect details(row, 1) == ["1..2, 0, 0, (direct), (direct)", "4..5, 0, 0, (direct), (direct)"]
+}
+
+test "a return to the inner contacts is one rattle, whatever came between" {
+  expect details("A . in . 7 . 8 in", 1) == ["1..7, 1, 2, (direct), unfinished"]
+  expect details("A . in . 7", 1) == ["1..4, 0, 1, (direct), unfinished"]
+}
+
+test "routes reach across the absences that are bridged, and no others" {
+  expect details("A 7 . 8 . in . 9 . 6 . .", 1) == ["4..9, 0, 2, 7 > 8, 9 > 6"]
+  expect details("A 7 . . in . . 9", 1) == ["3..4, 0, 0, (direct), (direct)"]
+  expect details("A 7 . 8 . .", 1).is_empty()
+}
+
+test "a visit that's in an absence at the end is unfinished, and stops at its last contact" {
+  expect details("A . in 7 . .", 2) == ["1..3, 0, 0, (direct), unfinished"]
+  expect details("A . in 7 . . .", 2) == ["1..3, 0, 0, (direct), 7"]
+}
+
+test "a displacer has to be inside as the absence begins, whatever it does later" {
+  expect displacements(["A in in . . .", "B . in in . ."], 2) == ["B displaced A"]
+  expect displacements(["A in in . . .", "B . in in in in", "C . . . in in"], 2)
+    == ["B displaced A"]
+  expect displacements(["A in in . . .", "B . . . in in"], 2).is_empty()   // B came too late.
+  expect displacements(["A in in . . .", "B . in . in in"], 2).is_empty()  // B was absent then.
+}
+
+test "what isn't a displacement, given a grace" {
+  expect displacements(["A . in in . .", "B in . in in in"], 1).is_empty()  // B only came back.
+  expect displacements(["A in . 7 7", "B . in in in"], 1).is_empty()  // A's absence was bridged.
+  expect displacements(["A in in .", "B . in in"], 1).is_empty()  // A might still return.
+  expect displacements(["A in . in . .", "B . in in in in"], 1).is_empty()  // A got back in.
 }

@@ -45,7 +45,8 @@ pub spec fn Site.has_counted(self, before: Site, frame: Frame) -> Bool {
         frame,
         arrives: defined.has_inner(held)
           and not defined.has_inner(before.contacts.counted_parts(name)),
-        is_outside: not defined.has_any(held),
+        is_back: false,
+        has_left: not defined.has_any(held),
       )
   }
 }
@@ -112,5 +113,5 @@ pub fn Site.count_frame(edit self, frame: Frame) -> List<Visit> {
     result.count(visit => visit.molecule == name) == Int((old self).is_leaving(name))
   }
 
-  @occupancy.advance(frame, @contacts.take_moves())
+  @occupancy.advance(track.Span { frame, until: frame + 1, grace: 0 }, @contacts.take_moves())
 }

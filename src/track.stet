@@ -3,6 +3,16 @@ import ./route { Gates, Route }
 
 pub type Frame = Int where it >= 0
 
+// The most frames in a row that a molecule can be without a contact, and still not have left.
+pub type Grace = Int where 0 <= it <= 1_000_000, "has to be from 0 to 1,000,000"
+
+// The frames from `frame` to just before `until`, which all have the same contacts, and the grace
+// to judge them by.
+pub data Span { frame: Frame, until: Frame, grace: Grace }
+
+// Says whether an absence that began in that frame, and lasts to the span's end, is a departure.
+pub fn Span.is_too_long(self, since: Frame) -> Bool { @until - since > @grace }
+
 // Where a molecule is in one frame. One that holds both kinds of contact is at the inner ones.
 pub type Place = outside | surrounding(Gates) | inner
 
@@ -11,7 +21,8 @@ pub data Stay {
   began: Frame,
   last_reached: Frame,  // When it last came to the inner contacts, at first or after a rattle.
   entry: Route,
-  rattles: Int,  // The times that it left the inner contacts and came back.
+  rattles: Int,       // The times that it left the inner contacts and came back.
+  absences: Int = 0,  // The times that it lost all contact and came back in time.
 }
 
 pub data Departure { stay: Stay, exit: Route }
@@ -30,23 +41,31 @@ pub fn Track.stay(self) -> Stay? {
   }
 }
 
+pub fn Track.is_visiting(self) -> Bool { self is :inside(_) | :rattling(_, _) }
+
 // The rule for what one frame does to a molecule's visit, where none means that it isn't visiting.
-// It `arrives` if it's at the inner contacts in this frame, and wasn't in the one before.
+// It `arrives` if it's at the inner contacts in this frame, and wasn't in the one before. It
+// `is_back` if it holds any of the pocket's parts in this frame, and held none in the one before.
 pub spec fn is_next_stay(
   before: Stay?,
   after: Stay?,
   frame: Frame,
   arrives: Bool,
-  is_outside: Bool,
+  is_back: Bool,
+  has_left: Bool,
 ) -> Bool {
-  if is_outside { return after is none }
-  if not arrives { return after == before }
+  if has_left or (before is none and not arrives) { return after is none }
   some(stay) = after else return false
-  stay.last_reached == frame and match before {
-    none => stay.began == frame and stay.rattles == 0
+  match before {
+    none => stay.began == frame
+      and stay.last_reached == frame
+      and stay.rattles == 0
+      and stay.absences == 0
     some(earlier) => stay.began == earlier.began
+      and stay.last_reached == (if arrives { frame } else { earlier.last_reached })
       and stay.entry == earlier.entry
-      and stay.rattles == earlier.rattles + 1
+      and stay.rattles == earlier.rattles + Int(arrives)
+      and stay.absences == earlier.absences + Int(is_back)
   }
 }
 
@@ -79,7 +98,8 @@ pub fn Track.move(edit self, frame: Frame, place: Place) -> Departure? {
     @stay(),
     frame,
     arrives: place is :inner and (old self) is not :inside(_),
-    is_outside: place is :outside,
+    is_back: false,
+    has_left: place is :outside,
   )
 
   match place {
@@ -93,6 +113,16 @@ pub fn Track.move(edit self, frame: Frame, place: Place) -> Departure? {
   }
 
   none
+}
+
+// Returns the track to go on from after an absence that's bridged. The molecule has been away from
+// the inner contacts, but the absence's frames are no part of any route.
+pub fn Track.after_absence(self) -> Track {
+  match self {
+    :unseen | :away | :approaching(_) => self
+    :inside(stay) => :rattling(Stay { ..stay, absences: stay.absences + 1 }, :direct)
+    :rattling(stay, exit) => :rattling(Stay { ..stay, absences: stay.absences + 1 }, exit)
+  }
 }
 
 fn Track.in_surroundings(self, gates: Gates) -> Track {
