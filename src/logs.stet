@@ -89,7 +89,7 @@ pub fn read_run(pockets: [Pocket], files: Files, report: fn(Visit) fails io.Erro
 
   claim before shortfall_warning(_, furthest) { was_reached(furthest) }
 
-  var log = open_log(files[0]), run = Survey(pockets, log.header.frame)
+  var log = open_log(files[0]), run = Survey(pockets, log.header.frame, 0)
   var replaced_frames: i128 = 0, warnings = List<Text>()
   var furthest = Reach { name: log.name, until: run.first_frame }
 

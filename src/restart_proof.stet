@@ -1,7 +1,8 @@
-// Proves that a restart by itself neither ends a visit nor begins one. Nothing here is ever run.
+// Proves that a restart by itself changes no visit. Nothing here is ever run.
 part of segment
 
 import ./pocket { Part }
+import ./track { Span }
 
 pub data Contact { molecule: Text, part: Part }
 
@@ -32,12 +33,31 @@ pub fn restart_in_place(
     lists_what_is_held(listed, survey)
   }
 
-  claim if succeeds { result.is_empty() and survey.open_frame == header.frame + 1 }
+  claim if succeeds { survey.open_frame == header.frame + 1 }
+
+  // The frame ends a visit only by making an open absence too long, as it would with no restart.
+  // Every other visit is as it was, and so is its absence.
   claim every at, site in survey.sites {
     every name: Text {
-      site.occupancy.stay(name) == (old survey).sites[at].occupancy.stay(name)
+      earlier = (old survey).sites[at].occupancy
+      if succeeds and earlier.is_overdue(name, survey.open_frame, survey.grace) {
+        site.occupancy.stay(name) is none
+      } else {
+        site.occupancy.stay(name) == earlier.stay(name)
+          and if earlier.stay(name) is not none {
+            site.occupancy.absences.get(name)?.since == earlier.absences.get(name)?.since
+          }
+      }
     }
   }
+
+  claim if succeeds {
+    every visit in result {
+      visit.until < header.frame and visit.until + survey.grace == header.frame
+    }
+  }
+
+  claim if succeeds and survey.grace == 0 { result.is_empty() }
 
   _ = Segment.begin(header, cut, edit survey)
   for done, formed in listed {
@@ -73,9 +93,12 @@ pub fn restart_in_place(
     }
   }
 
-  // So none is leaving.
+  // So none is leaving, unless it was already absent.
+  spec span = Span { frame: header.frame, until: header.frame + 1, grace: survey.grace }
   prove every site in survey.sites {
-    every name: Text { not site.is_leaving(name) }
+    every name: Text {
+      if site.is_leaving(name, span) { site.occupancy.is_overdue(name, span.until, span.grace) }
+    }
   }
 
   var visits = List<Visit>()

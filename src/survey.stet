@@ -2,14 +2,18 @@
 import ./occupancy { Visit }
 import ./pocket { Part, Pocket }
 import ./site { Site }
-import ./track { Frame }
+import ./track { Frame, Grace, Span }
+import ./waitlist { Waitlist }
 
 pub type Survey {
   pub readonly sites: List<Site>,
   sites_by_part: Map<Part, List<Size>>,
   // The positions of the sites that have to count the open frame, in order. That's all of them in
-  // the first frame, and after that just those whose contacts have changed.
+  // the first frame, and after that just those whose contacts have changed, or that have an absence
+  // to end.
   pending: List<Size>,
+  waitlist: Waitlist,  // When each site's oldest absence began.
+  pub readonly grace: Grace,
   pub readonly first_frame: Frame,
   // The frames before this one have been counted. Changes to contacts belong to this one, and have
   // no effect on any visit until it's counted too.
@@ -18,6 +22,11 @@ pub type Survey {
   claim every site in @sites { site.occupancy.is_before(@open_frame) }
   claim is_ascending(@pending) and every position in @pending { position < @sites.size }
   claim every at, site in @sites { @pending.has(at) or site.is_settled() }
+
+  // No absence stays open past the grace, so a longer one is never bridged.
+  claim every site in @sites { site.is_within_grace(@open_frame, @grace) }
+  claim every at, site in @sites { @pending.has(at) or is_listed(site, @waitlist.get(at)) }
+  claim every at: Size { at < @sites.size or @waitlist.get(at) is none }
 
   // A part leads to each pocket that has it, once, and to no other.
   claim every part: Part {
@@ -29,6 +38,15 @@ pub type Survey {
 
 spec fn positions_of(index: Map<Part, List<Size>>, part: Part) -> [Size] { index.get(part) else [] }
 
+// Says that `since` is no later than any of the site's absences.
+spec fn is_listed(site: Site, since: Frame?) -> Bool {
+  every name: Text {
+    if site.occupancy.absences.get(name) is some(absence) {
+      since is some(frame) and frame <= absence.since
+    }
+  }
+}
+
 spec fn is_ascending(positions: [Size]) -> Bool {
   every later in 0..positions.size {
     every earlier in 0..later { positions[earlier] < positions[later] }
@@ -38,6 +56,7 @@ spec fn is_ascending(positions: [Size]) -> Bool {
 // Says that only contacts have changed since `before`, so that every visit is as it was.
 pub spec fn Survey.is_in_same_frame(self, before: Survey) -> Bool {
   @open_frame == before.open_frame
+    and @grace == before.grace
     and @sites.size == before.sites.size
     and every at, site in @sites { site.is_in_same_frame(before.sites[at]) }
 }
@@ -85,29 +104,30 @@ spec fn count_visits(visits: [Visit], pocket: Str, molecule: Str) -> Int {
 }
 
 // This is 0 or 1, as no two pockets have the same name.
-spec fn count_leaving(sites: [Site], pocket: Str, molecule: Str) -> Int {
-  sites.count(site => site.occupancy.pocket == pocket and site.is_leaving(molecule))
+spec fn count_leaving(sites: [Site], pocket: Str, molecule: Str, span: Span) -> Int {
+  sites.count(site => site.occupancy.pocket == pocket and site.is_leaving(molecule, span))
 }
 
-// Says that the open frame of `before` has been counted at every pocket, and that `ended` has each
-// visit that ended in it once, and nothing else.
+// Says that the frames since `before` have been counted at every pocket, and that `ended` has each
+// visit that they show to have ended once, and nothing else.
 pub spec fn Survey.has_counted(self, before: Survey, ended: [Visit]) -> Bool {
-  frame = before.open_frame
+  span = Span { frame: before.open_frame, until: @open_frame, grace: before.grace }
   @sites.size == before.sites.size
-    and (every at, site in @sites { site.has_counted(before.sites[at], frame) })
+    and @grace == before.grace
+    and (every at, site in @sites { site.has_counted(before.sites[at], span) })
     and (every visit in ended {
-      any at, site in @sites { site.has_ended(before.sites[at], frame, visit) }
+      any at, site in @sites { site.has_ended(before.sites[at], span, visit) }
     })
     and every pocket: Text {
       every name: Text {
-        count_visits(ended, pocket, name) == count_leaving(before.sites, pocket, name)
+        count_visits(ended, pocket, name) == count_leaving(before.sites, pocket, name, span)
       }
     }
 }
 
-pub fn Survey.new(pockets: [Pocket], first_frame: Frame) -> Survey {
+pub fn Survey.new(pockets: [Pocket], first_frame: Frame, grace: Grace) -> Survey {
   claim result.open_frame == first_frame and result.sites.size == pockets.size
-  claim result.is_between_frames()
+  claim result.grace == grace and result.is_between_frames()
   claim every at, site in result.sites {
     identical(site.contacts.pocket, pockets[at]) and every name: Text {
       site.contacts.parts(name) == [] and site.occupancy.stay(name) is none
@@ -118,6 +138,8 @@ pub fn Survey.new(pockets: [Pocket], first_frame: Frame) -> Survey {
     sites: pockets.map(pocket => Site(pocket)),
     sites_by_part: index_parts(pockets),
     pending: List.filled_by(pockets.size, position => Size(position)),
+    waitlist: Waitlist(),
+    grace,
     first_frame,
     open_frame: first_frame,
   }
@@ -204,7 +226,7 @@ pub fn Survey.break_all_contacts(edit self) {
   for edit site in @sites { site.break_all_contacts() }
 }
 
-// Counts the frames before `frame`, and adds the visits that ended in them to `visits`.
+// Counts the frames before `frame`, and adds the visits that they show to have ended to `visits`.
 pub fn Survey.advance_to(edit self, frame: Frame, edit visits: List<Visit>) {
   claim @open_frame == max(old @open_frame, frame) and @holds_the_same(old self)
   claim if frame <= old @open_frame {
@@ -215,48 +237,94 @@ pub fn Survey.advance_to(edit self, frame: Frame, edit visits: List<Visit>) {
 
   if frame <= @open_frame { return }
 
-  // Nothing changes in the frames after the open one, so only that one needs any work.
+  earlier = visits.size
+  @add_overdue_sites(frame)
+  @count_pending(frame, edit visits)
+  sort_by_frame(edit visits, earlier)
+}
+
+// Makes a site pending if it has an absence that the frames before `until` may make too long.
+fn Survey.add_overdue_sites(edit self, until: Frame) {
+  claim identical(self, Survey { ..old self, pending: @pending, waitlist: @waitlist })
+  claim every at, site in @sites { @pending.has(at) or site.is_within_grace(until, @grace) }
+
+  while @waitlist.remove_oldest(before: until - @grace) is some(position) {
+    add_in_order(edit @pending, position)
+  }
+}
+
+// Sorts the visits from `start` on. Those that ended in the same frame keep their order.
+fn sort_by_frame(edit visits: List<Visit>, start: Size) {
+  proved require start <= visits.size
+  claim visits.size == (old visits).size and visits[..start] == (old visits)[..start]
+  claim every visit in visits[start..] { (old visits)[start..].has(visit) }
+  claim every pocket: Text {
+    every name: Text {
+      count_visits(visits[start..], pocket, name)
+        == count_visits((old visits)[start..], pocket, name)
+    }
+  }
+
+  visits[start..].sort_by(visit => visit.until)
+}
+
+fn Survey.count_pending(edit self, until: Frame, edit visits: List<Visit>) {
+  proved require until > @open_frame
+  proved require every at, site in @sites {
+    @pending.has(at) or site.is_within_grace(until, @grace)
+  }
+
+  claim @open_frame == until and @holds_the_same(old self)
+  claim (old visits).is_prefix_of(visits) and @has_counted(old self, visits[(old visits).size..])
+
+  // No contact changes in the frames after the open one, so they're all counted at once.
+  span = Span { frame: @open_frame, until, grace: @grace }
   for done, position in @pending {
     invariant @sites.size == (old @sites).size and (old visits).is_prefix_of(visits)
     invariant every at, site in @sites {
       if @pending[..done].has(at) {
-        site.has_counted((old @sites)[at], @open_frame)
+        site.has_counted((old @sites)[at], span)
           and site.contacts.holds_the_same((old @sites)[at].contacts)
           and site.occupancy.latest_frame == @open_frame
+          and site.is_within_grace(until, @grace)
+          and is_listed(site, @waitlist.get(at))
       } else {
-        identical(site, (old @sites)[at])
+        identical(site, (old @sites)[at]) and @waitlist.get(at) == (old @waitlist).get(at)
       }
     }
 
+    invariant every at: Size { at < @sites.size or @waitlist.get(at) is none }
     invariant every visit in visits[(old visits).size..] {
-      any at in @pending[..done] { @sites[at].has_ended((old @sites)[at], @open_frame, visit) }
+      any at in @pending[..done] { @sites[at].has_ended((old @sites)[at], span, visit) }
     }
 
     // Each molecule that was leaving has been reported, or is at a site that's still to come.
     invariant every pocket: Text {
       every name: Text {
         count_visits(visits[(old visits).size..], pocket, name)
-            + count_leaving(@sites, pocket, name)
-          == count_leaving(old @sites, pocket, name)
+            + count_leaving(@sites, pocket, name, span)
+          == count_leaving(old @sites, pocket, name, span)
       }
     }
 
     prove not @pending[..done].has(position)
     prove identical(@sites[position], (old @sites)[position])
     spec before = @sites
-    ended = @sites[position].count_frame(@open_frame)
-    prove every name: Text { not @sites[position].is_leaving(name) }
+    ended = @sites[position].count_frames(span)
+    @waitlist.set(position, @sites[position].occupancy.absences.earliest())
+    prove every name: Text { not @sites[position].is_leaving(name, span) }
     prove every pocket: Text {
       every name: Text {
-        count_visits(ended, pocket, name)
-          == Int(before[position].occupancy.pocket == pocket and before[position].is_leaving(name))
+        count_visits(ended, pocket, name) == Int(
+          before[position].occupancy.pocket == pocket and before[position].is_leaving(name, span)
+        )
       }
     }
 
     prove every pocket: Text {
       every name: Text {
-        count_visits(ended, pocket, name) + count_leaving(@sites, pocket, name)
-          == count_leaving(before, pocket, name)
+        count_visits(ended, pocket, name) + count_leaving(@sites, pocket, name, span)
+          == count_leaving(before, pocket, name, span)
       }
     }
 
@@ -264,18 +332,18 @@ pub fn Survey.advance_to(edit self, frame: Frame, edit visits: List<Visit>) {
   }
 
   // Counting the frame at the other sites would have changed nothing.
-  prove every at, site in @sites { site.has_counted((old @sites)[at], @open_frame) }
+  prove every at, site in @sites { site.has_counted((old @sites)[at], span) }
   prove every site in @sites { site.is_settled() }
   prove every site in @sites {
-    every name: Text { not site.is_leaving(name) }
+    every name: Text { not site.is_leaving(name, span) }
   }
 
   prove every pocket: Text {
-    every name: Text { count_leaving(@sites, pocket, name) == 0 }
+    every name: Text { count_leaving(@sites, pocket, name, span) == 0 }
   }
 
   @pending.clear()
-  @open_frame = frame
+  @open_frame = until
 }
 
 // Returns the visits that were going on in the last frame that was counted.
@@ -283,9 +351,15 @@ pub fn Survey.unfinished(self) -> List<Visit> {
   claim every visit in result {
     visit.ending is :unfinished
       and visit.stay.began < visit.until
-      and visit.until == @open_frame
+      and visit.until <= @open_frame <= visit.until + @grace
       and any site in @sites {
-        site.occupancy.pocket == visit.pocket and site.occupancy.stay(visit.molecule) == visit.stay
+        site.occupancy.pocket == visit.pocket
+          and site.occupancy.stay(visit.molecule) == visit.stay
+          and if site.was_in_contact(visit.molecule) {
+            visit.until == @open_frame
+          } else {
+            site.occupancy.absences.get(visit.molecule)?.since == visit.until
+          }
       }
   }
 
