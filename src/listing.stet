@@ -1,9 +1,12 @@
 // Writes each visit as a row of CSV.
 import csv
 import ./occupancy { Visit }
+import ./track { Grace }
 
-pub const heading =
-  "pocket,molecule,status,began,left,frames,rattles,route_in,route_out,displaced_by\n"
+pub fn heading(grace: Grace) -> Text {
+  columns = "pocket,molecule,status,began,left,frames,rattles,route_in,route_out,displaced_by"
+  if grace > 0 { "{columns},absences\n" } else { "{columns}\n" }
+}
 
 data Outcome { status: Text, left: Text = "", route_out: Text = "", displaced_by: Text = "" }
 
@@ -22,9 +25,9 @@ fn outcome_of(visit: Visit) -> Outcome {
   }
 }
 
-pub fn row(visit: Visit) -> Text {
+pub fn row(visit: Visit, grace: Grace) -> Text {
   outcome = outcome_of(visit)
-  cells: List<Text> = [
+  var cells: List<Text> = [
     visit.pocket,
     visit.molecule,
     outcome.status,
@@ -37,6 +40,7 @@ pub fn row(visit: Visit) -> Text {
     outcome.displaced_by,
   ]
 
+  if grace > 0 { cells.push("{visit.stay.absences}") }
   var text = ""
   csv.add_exact_row(edit text, cells, ',', :lf)
   text

@@ -8,7 +8,7 @@ import ./occupancy { Visit }
 import ./pocket { Pocket }
 import ./segment { Segment }
 import ./survey { Survey }
-import ./track { Frame }
+import ./track { Frame, Grace }
 
 // The input can't be trusted to give a right answer. The message says where and why.
 pub data BadInput { message: Text }
@@ -60,7 +60,12 @@ fn next_line(edit lines: streams.LineReader, edit reader: io.Reader) -> Bool {
 }
 
 // Passes each visit to `report` as it ends, and then the unfinished ones.
-pub fn read_run(pockets: [Pocket], files: Files, report: fn(Visit) fails io.Error) -> Coverage {
+pub fn read_run(
+  pockets: [Pocket],
+  files: Files,
+  grace: Grace,
+  report: fn(Visit) fails io.Error,
+) -> Coverage {
   // A log that's refused, or that can't be read to its end, is never passed off as one that
   // crashed.
   claim if succeeds { Segment.begin never failed and Segment.add_line never failed }
@@ -89,7 +94,7 @@ pub fn read_run(pockets: [Pocket], files: Files, report: fn(Visit) fails io.Erro
 
   claim before shortfall_warning(_, furthest) { was_reached(furthest) }
 
-  var log = open_log(files[0]), run = Survey(pockets, log.header.frame, 0)
+  var log = open_log(files[0]), run = Survey(pockets, log.header.frame, grace)
   var replaced_frames: i128 = 0, warnings = List<Text>()
   var furthest = Reach { name: log.name, until: run.first_frame }
 

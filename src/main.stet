@@ -6,16 +6,24 @@ import ./listing
 import ./logs { BadInput, Coverage }
 import ./pocket { Pocket }
 import ./summary { Summary, Top }
+import ./track { Grace }
 
 // Rebuilds the visits of small molecules to a protein's pockets from logs of their contacts.
+//
+// Contacts flicker at the cutoff distance. With --grace N, a visit goes on through an absence of up
+// to N frames, in which the molecule holds none of the pocket's parts. Too long a grace joins
+// visits that were really separate, so try several values.
 data Options {
   pockets: cli.File,  // the pockets' definitions
   logs: logs.Files,   // a log for each restart, in order, or - for standard input
   csv: Bool,          // list every visit as CSV, in place of the summary
   top: Top = 10,      // how many routes and displacements to list
+  grace: Grace = 0,   // bridge absences of up to N frames, from 0 to 1000000
 }
 
-Options is cli.Cli { pockets as "POCKETS", logs as "LOG", top as "--top N" }
+Options is cli.Cli {
+  pockets as "POCKETS", logs as "LOG", top as "--top N", grace as "--grace N"
+}
 
 fn read_pockets(file: cli.File) -> List<Pocket> {
   text = io.read_text(file.path())
@@ -25,12 +33,13 @@ fn read_pockets(file: cli.File) -> List<Pocket> {
   }
 }
 
-fn report_text(coverage: Coverage, summaries: Map<Text, Summary>) -> Text {
+fn report_text(coverage: Coverage, grace: Grace, summaries: Map<Text, Summary>) -> Text {
   var text = "Frames {coverage.first} to {coverage.until - 1}\n"
   if coverage.replaced_frames > 0 {
     text.add("Frames that restarts replaced: {coverage.replaced_frames}\n")
   }
 
+  if grace > 0 { text.add("Grace, in frames: {grace}\n") }
   for name, of_pocket in summaries { text.add("\nPocket {name}: {of_pocket.text()}") }
   text
 }
@@ -40,16 +49,24 @@ fn warn(coverage: Coverage) {
 }
 
 fn print_summary(pockets: [Pocket], options: Options) {
-  var summaries = Map.of(pockets, each => (each.name, Summary(options.top)))
-  coverage = logs.read_run(pockets, options.logs, visit => summaries[visit.pocket].add(visit))
-  io.write_stdout(report_text(coverage, summaries))
+  var summaries = Map.of(pockets, each => (each.name, Summary(options.top, options.grace)))
+  coverage =
+    logs.read_run(pockets, options.logs, options.grace, visit => summaries[visit.pocket].add(visit))
+  io.write_stdout(report_text(coverage, options.grace, summaries))
   warn(coverage)
 }
 
 fn print_listing(pockets: [Pocket], options: Options) {
   io.with_stdout(add => {
-    add(listing.heading)
-    warn(logs.read_run(pockets, options.logs, visit => add(listing.row(visit))))
+    add(listing.heading(options.grace))
+    warn(
+      logs.read_run(
+        pockets,
+        options.logs,
+        options.grace,
+        visit => add(listing.row(visit, options.grace)),
+      )
+    )
   })
 }
 

@@ -2,7 +2,7 @@
 import unicode
 import ./lengths { Lengths }
 import ./occupancy { Visit }
-import ./track { Frame }
+import ./track { Frame, Grace }
 
 // How many rows to show of a list that may be long.
 pub type Top = Int where it >= 1, "has to be at least 1"
@@ -23,12 +23,13 @@ fn kind_of(visit: Visit) -> Kind {
   if visit.stay.entry is :unknown { :from_start } else { :whole }
 }
 
-data Stays { lengths: Lengths = Lengths(), rattles: Int = 0 }
+data Stays { lengths: Lengths = Lengths(), rattles: Int = 0, absences: Int = 0 }
 
 data Displacement { frame: Frame, newcomer: Text, displaced: Text }
 
 pub type Summary {
   top: Top,
+  grace: Grace,
   stays: Map<Kind, Stays> = Map(),
   routes_in: Map<Text, Int> = Map(),
   routes_out: Map<Text, Int> = Map(),
@@ -37,7 +38,7 @@ pub type Summary {
   unfinished: List<Visit> = [],
 }
 
-pub fn Summary.new(top: Top) -> Summary { Summary { top } }
+pub fn Summary.new(top: Top, grace: Grace) -> Summary { Summary { top, grace } }
 
 spec fn Summary.count_of(self, kind: Kind) -> Int {
   if @stays.get(kind) is some(stays) { stays.lengths.counted() } else { 0 }
@@ -63,6 +64,7 @@ pub fn Summary.add(edit self, visit: Visit) {
   edit stays = @stays.get_or_insert(kind_of(visit), Stays {})
   stays.lengths.add(visit.frames())
   stays.rattles += visit.stay.rattles
+  stays.absences += visit.stay.absences
   @routes_in.get_or_insert(visit.stay.entry.label(), 0) += 1
   match visit.ending {
     :departed(exit, displaced_by) => {
@@ -102,7 +104,7 @@ fn Summary.stays_section(self) -> Text {
   rows = Kind.all.filter_map(kind => {
     stays = try @stays.get(kind)
     found = try stays.lengths.statistics()
-    row: List<Text> = [
+    var row: List<Text> = [
       kind.title,
       "{stays.lengths.count()}",
       "{found.shortest}",
@@ -112,10 +114,15 @@ fn Summary.stays_section(self) -> Text {
       "{stays.rattles}",
     ]
 
+    if @grace > 0 { row.push("{stays.absences}") }
     row
   })
 
-  section(["Stay, in frames", "visits", "shortest", "median", "mean", "longest", "rattles"], rows)
+  var heading: List<Text> = [
+    "Stay, in frames", "visits", "shortest", "median", "mean", "longest", "rattles",
+  ]
+  if @grace > 0 { heading.push("absences") }
+  section(heading, rows)
 }
 
 fn routes_section(title: Str, counts: Map<Text, Int>, top: Top) -> Text {

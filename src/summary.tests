@@ -14,10 +14,10 @@ fn visit_of(molecule: Str, began: Frame, until: Frame, entry: Route, ending: End
   }
 }
 
-test "a pocket that nothing visited" { expect Summary(10).text() == "no visits\n" }
+test "a pocket that nothing visited" { expect Summary(10, grace: 0).text() == "no visits\n" }
 
 test "visits that weren't seen whole are kept apart, and rare routes are added up" {
-  var summary = Summary(2)
+  var summary = Summary(2, grace: 0)
   summary.add(visit_of("A", 0, 5, :unknown, :departed(exit: by("8"), displaced_by: none)))
   summary.add(visit_of("A", 10, 20, by("7"), :departed(exit: by("7"), displaced_by: none)))
   summary.add(visit_of("B", 20, 23, by("7"), :departed(exit: by("8"), displaced_by: none)))
@@ -46,7 +46,7 @@ test "visits that weren't seen whole are kept apart, and rare routes are added u
 }
 
 test "the first displacements are listed, and the rest are counted" {
-  var summary = Summary(2)
+  var summary = Summary(2, grace: 0)
   for frame in 1..=5 {
     summary.add(
       visit_of("A{frame}", 0, frame, :direct, :departed(exit: :direct, displaced_by: "B"))

@@ -4,7 +4,7 @@ import ./route { Gates, Route }
 pub type Frame = Int where it >= 0
 
 // The most frames in a row that a molecule can be without a contact, and still not have left.
-pub type Grace = Int where 0 <= it <= 1_000_000, "has to be from 0 to 1,000,000"
+pub type Grace = Int where 0 <= it <= 1_000_000, "has to be from 0 to 1000000"
 
 // The frames from `frame` to just before `until`, which all have the same contacts, and the grace
 // to judge them by.
