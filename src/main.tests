@@ -617,19 +617,71 @@ test "the summary of such a run matches the model" (seed: u64) with scenarios {
   })
 }
 
+// The last is longer than any of the model's runs.
+const graces = [1, 2, 3, 7, 1_000_000]
+
+test "such a run matches the model with a grace too" (seed: u64) with scenarios {
+  made = model.make_run(seed)
+  with_tool(() => {
+    for grace in graces {
+      expect run_drawn(made.logs, "--csv --grace {grace}") == CommandResult {
+        stdout: listing.heading(Grace(grace)) + model.expected_rows(made.frames, grace),
+        stderr: expected_warnings(made),
+      }
+
+      outcome = run_drawn(made.logs, "--top 3 --grace {grace}")
+      expect outcome.exit_code == 0 and outcome.stderr == expected_warnings(made)
+      expect model_summary.without_layout(outcome.stdout)
+        == model_summary.expected_lines(made, 3, grace)
+    }
+  })
+}
+
 // The next tests run the program many times on each run, so they keep it short.
 fn short_run(seed: u64) -> List<model.Snapshot> { copy model.make_run(seed).frames.first_items(12) }
 
+fn check_restarts(frames: [model.Snapshot], options: Str) {
+  unbroken = run_drawn([model.plain_log(frames, 0, frames.size)], options)
+  expect unbroken.exit_code == 0
+  for at in 1..frames.size {
+    for (first_until, resumes) in [(at, false), (at, true), (frames.size, at % 2 == 0)] {
+      first = model.plain_log(frames, 0, first_until)
+      restart = model.plain_log(frames, at, frames.size, resumes)
+      expect run_drawn([first, restart], options) == unbroken
+    }
+  }
+}
+
 test "a restart at any frame changes no visit" (seed: u64) with scenarios {
+  with_tool(() => check_restarts(short_run(seed), "--csv"))
+}
+
+test "a restart at any frame changes no visit with a grace either" (seed: u64) with scenarios {
+  with_tool(() => check_restarts(short_run(seed), "--csv --grace {1 + seed % 4}"))
+}
+
+test "stopping a run early changes no departure, and lengthens no stay" (seed: u64) with scenarios {
   frames = short_run(seed)
+  options = "--csv --grace {1 + seed % 4}"
   with_tool(() => {
-    unbroken = run_drawn([model.plain_log(frames, 0, frames.size)], "--csv")
-    expect unbroken.exit_code == 0
-    for at in 1..frames.size {
-      for (first_until, resumes) in [(at, false), (at, true), (frames.size, at % 2 == 0)] {
-        first = model.plain_log(frames, 0, first_until)
-        restart = model.plain_log(frames, at, frames.size, resumes)
-        expect run_drawn([first, restart], "--csv") == unbroken
+    whole = run_drawn([model.plain_log(frames, 0, frames.size)], options).stdout
+      .lines()
+      .map(row => "{row}")
+    for until in 1..frames.size {
+      outcome = run_drawn([model.plain_log(frames, 0, until)], options)
+      expect outcome.exit_code == 0
+      for at, row in outcome.stdout.lines() {
+        [pocket, molecule, "unfinished", began, _, so_far, ..] = row.split(',').list() else {
+          expect row == whole[at]
+          continue
+        }
+
+        expect whole.count(later => {
+          cells = later.split(',').list()
+          (cells[0], cells[1], cells[3]) == (pocket, molecule, began)
+            and (cells[5].to_int() else panic("it's a number"))
+              >= (so_far.to_int() else panic("it's a number"))
+        }) == 1
       }
     }
   })
@@ -738,6 +790,23 @@ test "the model's runs have every kind of visit" {
   for mark in ["unfinished", "(unknown)", "(direct)", " > ", "3+north", ",A\n", ",\n"] {
     expect rows.contains(mark)
   }
+}
+
+test "the model's runs with a grace have every kind of absence" {
+  var marks = Set<Text>()
+  for seed in 0..20 {
+    frames = model.make_run(u64(seed)).frames
+    for visit in model.visits(frames, grace: 2) {
+      if visit.absences > 1 { marks.add("several") }
+      if visit.absences > visit.rattles { marks.add("no rattle") }
+      if visit.absences > 0 and visit.displaced_by is not none { marks.add("displaced later") }
+      if visit.route_out is none and visit.until < model.first_frame + frames.size {
+        marks.add("open at the end")
+      }
+    }
+  }
+
+  expect marks.keys().sorted() == ["displaced later", "no rattle", "open at the end", "several"]
 }
 
 test "the model's summaries have every kind of line" {

@@ -143,21 +143,36 @@ fn history(frames: [Snapshot], site: Site, molecule: Str) -> List<Text> {
   })
 }
 
-// A stretch of frames with some contact in each, and an inner one in at least one.
+// Says whether the frame is in an absence of at most `grace` frames that a contact follows.
+fn is_bridged(places: [Text], at: Int, grace: Int) -> Bool {
+  if places[at] != "" { return false }
+  from = (places[..at].find_last_where(place => place != "") else -1) + 1
+  until = at + (places[at..].find_where(place => place != "") else return false)
+  until - from <= grace
+}
+
+// A stretch of frames that each have some contact or are bridged, with an inner one in at least
+// one.
 data Stretch { molecule: Text, places: List<Text>, from: Int, began: Int, until: Int }
 
-fn stretches(frames: [Snapshot], site: Site, molecule: Str) -> List<Stretch> {
+fn stretches(frames: [Snapshot], site: Site, molecule: Str, grace: Int) -> List<Stretch> {
   places = history(frames, site, molecule)
+  is_away =
+    List.filled_by(places.size, at => places[at] == "" and not is_bridged(places, at, grace))
   var found = List<Stretch>()
-  for from, place in places {
-    if place == "" or (from > 0 and places[from - 1] != "") { continue }
-    until = from + (places[from..].find("") else places.size - from)
+  for from in 0..places.size {
+    if is_away[from] or (from > 0 and not is_away[from - 1]) { continue }
+    until = from + (is_away[from..].find(true) else places.size - from)
     if places[from..until].find("in") is some(offset) {
       found.push(Stretch { molecule, places, from, began: from + offset, until })
     }
   }
 
   found
+}
+
+fn Stretch.absences(self) -> Int {
+  @places[@began..@until].chunks_by(place => place == "").filter(same => same[0] == "").size
 }
 
 // The frames in which it came to the inner contacts.
@@ -170,7 +185,8 @@ fn Stretch.arrivals(self) -> List<Int> {
   found
 }
 
-fn route_name(places: [Text]) -> Text {
+fn route_name(way: [Text]) -> Text {
+  places = way.filter(place => place != "")
   first = places.first() else return "(direct)"
   last = places[places.size - 1]
   if first == last { first } else { "{first} > {last}" }
@@ -182,12 +198,13 @@ pub data Visit {
   began: Int,
   until: Int,
   rattles: Int,
+  absences: Int,
   route_in: Text,
   route_out: Text? = none,  // An unfinished visit has none.
   displaced_by: Text? = none,
 }
 
-fn Stretch.visit(self, site: Site, all: [Stretch]) -> Visit {
+fn Stretch.visit(self, site: Site, all: [Stretch], grace: Int) -> Visit {
   arrivals = @arrivals()
   unfinished = Visit {
     pocket: site.name,
@@ -195,10 +212,11 @@ fn Stretch.visit(self, site: Site, all: [Stretch]) -> Visit {
     began: first_frame + @began,
     until: first_frame + @until,
     rattles: arrivals.size - 1,
+    absences: @absences(),
     route_in: if @began == 0 { "(unknown)" } else { route_name(@places[@from..@began]) },
   }
 
-  if @until == @places.size { return unfinished }
+  if @places.size - @until <= grace { return unfinished }
 
   last_inside = @places[..@until].find_last_where(place => place == "in") else panic("it's a visit")
   newcomers = all.filter(other => {
@@ -215,23 +233,25 @@ fn Stretch.visit(self, site: Site, all: [Stretch]) -> Visit {
   }
 }
 
-// Returns the visits in order of their ends, then of the pockets, and then of the molecules.
-pub fn visits(frames: [Snapshot]) -> List<Visit> {
+// Returns the visits in order of their ends, then of the pockets, and then of the molecules. The
+// unfinished ones come last, wherever they stop.
+pub fn visits(frames: [Snapshot], grace: Int) -> List<Visit> {
   var found = List<Visit>()
   for site in sites {
-    all = molecules.flat_map(molecule => stretches(frames, site, molecule))
-    for stretch in all { found.push(stretch.visit(site, all)) }
+    all = molecules.flat_map(molecule => stretches(frames, site, molecule, grace))
+    for stretch in all { found.push(stretch.visit(site, all, grace)) }
   }
 
-  found.sorted_by(visit => visit.until)
+  found.sorted_by(visit => if visit.route_out is none { Int.max_value() } else { visit.until })
 }
 
-fn Visit.row(self) -> Text {
+fn Visit.row(self, grace: Int) -> Text {
   (status, left) = if @route_out is none { ("unfinished", "") } else { ("departed", "{@until}") }
   "{@pocket},{@molecule},{status},{@began},{left},{@until - @began},{@rattles},{@route_in},"
-    + "{@route_out else ""},{@displaced_by else ""}\n"
+    + "{@route_out else ""},{@displaced_by else ""}"
+    + if grace > 0 { ",{@absences}\n" } else { "\n" }
 }
 
-pub fn expected_rows(frames: [Snapshot]) -> Text {
-  visits(frames).map(visit => visit.row()).join("")
+pub fn expected_rows(frames: [Snapshot], grace: Int = 0) -> Text {
+  visits(frames, grace).map(visit => visit.row(grace)).join("")
 }

@@ -7,7 +7,7 @@ pub fn without_layout(report: Str) -> List<Text> {
   report.lines().filter(line => not line.is_blank()).map(line => line.words().list().join(" "))
 }
 
-pub fn expected_lines(run: Run, top: Int) -> List<Text> {
+pub fn expected_lines(run: Run, top: Int, grace: Int = 0) -> List<Text> {
   var lines: List<Text> = [
     "Frames {model.first_frame} to {model.first_frame + run.frames.size - 1}",
   ]
@@ -15,31 +15,37 @@ pub fn expected_lines(run: Run, top: Int) -> List<Text> {
     lines.push("Frames that restarts replaced: {run.replaced_frames}")
   }
 
-  all = model.visits(run.frames)
+  if grace > 0 { lines.push("Grace, in frames: {grace}") }
+  all = model.visits(run.frames, grace)
   for site in model.sites {
-    lines += pocket_lines(site.name, all.filter(visit => visit.pocket == site.name), top)
+    lines += pocket_lines(site.name, all.filter(visit => visit.pocket == site.name), top, grace)
   }
 
   lines
 }
 
-fn pocket_lines(name: Str, visits: [Visit], top: Int) -> List<Text> {
+fn pocket_lines(name: Str, visits: [Visit], top: Int, grace: Int) -> List<Text> {
   if visits.is_empty() { return ["Pocket {name}: no visits"] }
 
   departed = visits.filter(visit => visit.route_out is not none)
   unfinished = visits.filter(visit => visit.route_out is none)
   total = if visits.size == 1 { "1 visit" } else { "{visits.size} visits" }
   stays = [
-    stay_row("whole visits", departed.filter(visit => visit.began > model.first_frame)),
-    stay_row("inside from the start", departed.filter(visit => visit.began == model.first_frame)),
-    stay_row("unfinished", unfinished),
+    stay_row("whole visits", departed.filter(visit => visit.began > model.first_frame), grace),
+    stay_row(
+      "inside from the start",
+      departed.filter(visit => visit.began == model.first_frame),
+      grace,
+    ),
+    stay_row("unfinished", unfinished, grace),
   ]
 
   var lines: List<Text> = [
     "Pocket {name}: {total}, {departed.size} departed, {unfinished.size} unfinished",
   ]
   lines += section(
-    "Stay, in frames visits shortest median mean longest rattles",
+    "Stay, in frames visits shortest median mean longest rattles"
+      + if grace > 0 { " absences" } else { "" },
     stays.filter_map(row => row),
   )
   lines += section("Route in visits", route_rows(visits.map(visit => visit.route_in), top))
@@ -57,7 +63,7 @@ fn section(take heading: Text, take rows: List<Text>) -> List<Text> {
   rows
 }
 
-fn stay_row(title: Str, visits: [Visit]) -> Text? {
+fn stay_row(title: Str, visits: [Visit], grace: Int) -> Text? {
   if visits.is_empty() { return none }
 
   lengths = visits.map(visit => visit.until - visit.began).sorted()
@@ -65,6 +71,7 @@ fn stay_row(title: Str, visits: [Visit]) -> Text? {
   middle = if lengths.size % 2 == 1 { lengths[half..half + 1] } else { lengths[half - 1..half + 1] }
   "{title} {visits.size} {lengths[0]} {mean(middle)} {mean(lengths)} {lengths[lengths.size - 1]} "
     + "{visits.sum(visit => visit.rattles)}"
+    + if grace > 0 { " {visits.sum(visit => visit.absences)}" } else { "" }
 }
 
 // The digit for the hundredths decides whether to round up.
