@@ -209,6 +209,7 @@ pub fn Occupancy.advance(edit self, span: Span, moves: Map<Text, Place>) -> List
   // frame that another leaves.
   @touch_all(span.frame, moves)
   awaited = @end_absences(span)
+  if not moves.any((_, place) => place is :outside) { return awaited }
   just_ended = @begin_absences(span, moves)
   if awaited.is_empty() { just_ended } else { awaited + just_ended }
 }
@@ -310,18 +311,23 @@ fn Occupancy.begin_absences(edit self, span: Span, moves: Map<Text, Place>) -> L
       and @has_just_ended(old self, span.frame, visit)
   }
 
-  is_visitor_lost = moves.any((molecule, place) => {
-    place is :outside and @tracks.get(molecule) is some(followed) and followed.is_visiting()
-  })
-
-  newcomer = if is_visitor_lost { @newest_inside(moves) } else { none }
+  is_too_long = span.until - span.frame > span.grace
+  var newcomer: Arrival? = none, has_searched = false
   var visits = List<Visit>()
   for molecule, place in moves {
     if place is not :outside { continue }
     followed = @tracks.swap_remove(molecule) else continue
+    if is_too_long and not followed.is_visiting() { continue }
+
+    // The search goes through the whole pocket, so it's only made once, and only for a visitor.
+    if followed.is_visiting() and not has_searched {
+      newcomer = @newest_inside(moves)
+      has_searched = true
+    }
+
     displaced_by = displacer(followed, newcomer)
     absence = Absence { since: span.frame, track: followed, displaced_by }
-    if not span.is_too_long(absence.since) {
+    if not is_too_long {
       @absences.add(molecule, absence)
     } else if departure(@pocket, molecule, absence) is some(visit) {
       visits.push(visit)
@@ -333,7 +339,7 @@ fn Occupancy.begin_absences(edit self, span: Span, moves: Map<Text, Place>) -> L
 }
 
 // Makes the move outside that was put off. That ends no visit if the molecule was only approaching.
-fn departure(pocket: Str, molecule: Str, take absence: Absence) -> Visit? {
+inline fn departure(pocket: Str, molecule: Str, take absence: Absence) -> Visit? {
   left = try absence.track.move(absence.since, :outside)
   Visit {
     pocket,

@@ -240,7 +240,7 @@ pub fn Survey.advance_to(edit self, frame: Frame, edit visits: List<Visit>) {
   earlier = visits.size
   @add_overdue_sites(frame)
   @count_pending(frame, edit visits)
-  sort_by_frame(edit visits, earlier)
+  if visits.size > earlier + 1 { sort_by_frame(edit visits, earlier) }
 }
 
 // Makes a site pending if it has an absence that the frames before `until` may make too long.

@@ -10,9 +10,6 @@ pub type Grace = Int where 0 <= it <= 1_000_000, "has to be from 0 to 1000000"
 // to judge them by.
 pub data Span { frame: Frame, until: Frame, grace: Grace }
 
-// Says whether an absence that began in that frame, and lasts to the span's end, is a departure.
-pub fn Span.is_too_long(self, since: Frame) -> Bool { @until - since > @grace }
-
 // Where a molecule is in one frame. One that holds both kinds of contact is at the inner ones.
 pub type Place = outside | surrounding(Gates) | inner
 
