@@ -315,6 +315,35 @@ fn Occupancy.begin_absences(edit self, span: Span, moves: Map<Text, Place>) -> L
   var newcomer: Arrival? = none, has_searched = false
   var visits = List<Visit>()
   for molecule, place in moves {
+    invariant every name: Text {
+      if moves.get(name) == :outside and (old self).is_in_contact(name) and not _rest.has(name) {
+        @has_lost_contact(old self, span, name)
+      } else {
+        @is_unchanged(old self, name)
+      }
+    }
+
+    invariant if has_searched { (old self).is_newest(newcomer, moves) }
+    invariant every name: Text {
+      if @absences.get(name) is some(absence)
+          and absence.since == span.frame
+          and absence.track.stay() is some(stay) {
+        has_searched and absence.displaced_by == displacer_after(stay.last_reached, newcomer)
+      }
+    }
+
+    invariant every visit in visits {
+      has_searched
+        and visit.pocket == @pocket
+        and (old self).stay(visit.molecule) == visit.stay
+        and (old self).is_in_contact(visit.molecule)
+        and moves.get(visit.molecule) == :outside
+        and visit.until == span.frame
+        and is_too_long
+        and visit.ending is :departed(_, displaced_by)
+        and displaced_by == displacer_after(visit.stay.last_reached, newcomer)
+    }
+
     if place is not :outside { continue }
     followed = @tracks.swap_remove(molecule) else continue
     if is_too_long and not followed.is_visiting() { continue }
@@ -332,6 +361,10 @@ fn Occupancy.begin_absences(edit self, span: Span, moves: Map<Text, Place>) -> L
     } else if departure(@pocket, molecule, absence) is some(visit) {
       visits.push(visit)
     }
+  }
+
+  prove every after: Frame {
+    if has_searched { @is_latest_newcomer(displacer_after(after, newcomer), after) }
   }
 
   visits.sort_by(visit => visit.molecule[..])
@@ -358,23 +391,41 @@ fn displacer(leaver: Track, newcomer: Arrival?) -> Text? {
   if newest.began > (try leaver.stay()).last_reached { newest.molecule } else { none }
 }
 
-// Of the molecules at the inner contacts, finds the one whose visit began last. A tie goes by name.
-// Those that `moves` takes outside are left out.
-fn Occupancy.newest_inside(self, moves: Map<Text, Place>) -> Arrival? {
-  claim if result is some(newest) {
+spec fn displacer_after(last_reached: Frame, newcomer: Arrival?) -> Text? {
+  newest = try newcomer
+  if newest.began > last_reached { newest.molecule } else { none }
+}
+
+// Of the molecules that are at the inner contacts, and that `moves` doesn't take outside, says that
+// this one's visit began last, or if it's none, that there isn't any.
+spec fn Occupancy.is_newest(self, found: Arrival?, moves: Map<Text, Place>) -> Bool {
+  (if found is some(newest) {
     @tracks.get(newest.molecule) is some(:inside(stay))
       and stay.began == newest.began
       and moves.get(newest.molecule) != :outside
-  }
-
-  claim every name: Text {
-    if @tracks.get(name) is some(:inside(stay)) and moves.get(name) != :outside {
-      result is some(newest) and newest.began >= stay.began
+  })
+    and every name: Text {
+      if @tracks.get(name) is some(:inside(stay)) and moves.get(name) != :outside {
+        found is some(newest) and newest.began >= stay.began
+      }
     }
-  }
+}
+
+// Of the molecules that stay at the inner contacts, finds the one whose visit began last. A tie
+// goes by name.
+fn Occupancy.newest_inside(self, moves: Map<Text, Place>) -> Arrival? {
+  claim @is_newest(result, moves)
 
   var newest: Arrival? = none
   for molecule, followed in @tracks {
+    invariant every name: Text {
+      if not _rest.has(name)
+          and @tracks.get(name) is some(:inside(stay))
+          and moves.get(name) != :outside {
+        newest is some(best) and best.began >= stay.began
+      }
+    }
+
     :inside(stay) = followed else continue
     if newest is some(best) and (-best.began, best.molecule[..]) < (-stay.began, molecule[..]) {
       continue
@@ -402,6 +453,11 @@ pub fn Occupancy.unfinished(self, until: Frame) -> List<Visit> {
 
   var visits = List<Visit>()
   for molecule, followed in @tracks {
+    invariant every name: Text {
+      visits.count(visit => visit.molecule == name)
+        == Int(@stay(name) is not none and @is_in_contact(name) and not _rest.has(name))
+    }
+
     if followed.stay() is some(stay) {
       visits.push(Visit { pocket: @pocket, molecule, stay, until, ending: :unfinished })
     }
@@ -409,6 +465,11 @@ pub fn Occupancy.unfinished(self, until: Frame) -> List<Visit> {
 
   // One that's absent might still have returned, but its stay is only known up to its last contact.
   for molecule, absence in @absences.by_molecule {
+    invariant every name: Text {
+      visits.count(visit => visit.molecule == name)
+        == Int(@stay(name) is not none and not _rest.has(name))
+    }
+
     if absence.track.stay() is some(stay) {
       visits.push(Visit {
         pocket: @pocket,
