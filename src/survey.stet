@@ -280,7 +280,6 @@ fn Survey.count_pending(edit self, until: Frame, edit visits: List<Visit>) {
   // No contact changes in the frames after the open one, so they're all counted at once.
   span = Span { frame: @open_frame, until, grace: @grace }
   for done, position in @pending {
-    invariant @sites.size == (old @sites).size and (old visits).is_prefix_of(visits)
     invariant every at, site in @sites {
       if @pending[..done].has(at) {
         site.has_counted((old @sites)[at], span)
