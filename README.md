@@ -42,32 +42,53 @@ Frames are numbered one by one through the whole run, and lines are in order of 
 - The run ends where the last log does, even if an earlier one got further. That one's later frames are dropped, with any departures in them, and there's a warning: `the run ends at frame 419, but run1.log went on to frame 1000`.
 
 ## What the report means
-- A **visit** begins in the first frame in which the molecule holds an inner contact, and ends in the first in which it holds neither an inner nor a surrounding one. The stay is the difference, in frames.
-- A **rattle** is a return to the inner contacts from the surrounding ones.
+- An **absence** is an unbroken series of frames in which a molecule holds none of a pocket's parts, inner or surrounding.
+- A **visit** begins in the first frame in which the molecule holds an inner contact, and ends in the first frame of an absence that's longer than the grace. With no `--grace`, that's any absence. The stay is the difference, in frames.
+- A **rattle** is a return to the inner contacts during a visit, from the surrounding ones or from a bridged absence.
 - A visit is **unfinished** if it's still going on in the last frame, and **inside from the start** if it was going on in the first and then ended. Those stays were at least as long as they're shown, so they're kept apart from the **whole** ones. If there are many, the whole ones' mean is too low.
 - A molecule that's among the surrounding parts in the first frame isn't visiting. If it goes in and leaves, that's a whole visit. But the run may have begun in the middle of a rattle, so such a first stay may really have been longer.
 - A **route** names the surrounding parts that were held in the first and the last frame of the way in or out. In `57 > 99+loop`, the molecule began at part 57, and ended at both 99 and the loop. A `(direct)` route had no frame on the way, and an `(unknown)` one was before the run.
 - B **displaces** A if B holds an inner contact in the frame when A's visit ends, and B's visit began after A last came to the inner contacts. There's no time limit, since a newcomer can take the place of a molecule that's in mid-rattle. Contacts can't show cause, so B may have had nothing to do with A's leaving: the two may have shared a roomy pocket, or A may have gone to the surrounding parts long before B came.
 
+## Bridging brief absences
+Contacts flicker at the cutoff distance, which can split one stay into many. `--grace N` lets a visit outlast an absence of up to N frames. N is a whole number from 0 to 1000000, and the default, 0, bridges nothing.
+
+    tmp/visits examples/pockets.txt examples/run1.log examples/run2.log --grace 2
+
+**Too long a grace joins visits that were really separate, so try several values.**
+
+- An absence of N frames or fewer is **bridged** if any contact with that pocket follows it. The visit goes on, and those frames count in its stay. Each pocket judges its own absences.
+- A longer one is a departure, dated to its first frame, so the wait doesn't lengthen the stay.
+- Routes reach across bridged absences, even before the visit began, and skip their frames. Part 57, a bridged absence and then an inner part is the route `57`.
+- If the run ends N frames or fewer into an absence, the molecule might still return. Its visit is unfinished, and its frames so far stop at its last contact. That absence isn't bridged.
+- Nothing is bridged back to before the run. A molecule that's absent in the run's first few frames and then goes in begins a new visit, though it may really have been coming back.
+- A displacement is judged in the frame that the departure is dated to. The displacer has to hold an inner contact in that very frame, whatever it does afterwards, and a return from a bridged absence doesn't make it a newcomer.
+- An absence carries across restarts. Replaced and half-written frames neither lengthen it nor end it.
+
+When N is above 0, the summary has a line such as `Grace, in frames: 2`. Its table of stays and the CSV get a last column, `absences`, which counts those that were bridged after a visit began.
+
+A molecule is remembered until its absence is bridged or too long, so memory grows with the number that are absent at once, by up to a kilobyte each. With half a million absent at once, a run takes about twice as long.
+
 ## What's proved, and what's tested
-The proofs begin with the pockets' definitions and the logs' lines as they've been parsed, and go as far as the visits that each line gives, and the choice to warn of a shorter run. These hold for every input:
+The proofs begin with the pockets' definitions and the logs' lines as they've been parsed, and go as far as the visits that each line gives, and the choice to warn of a shorter run. These hold for every input, and every grace:
 - **Contacts.** A change forms or breaks just its own contact, at every pocket that has the part. It's refused exactly when it's out of order, or contradicts a pocket's contacts in a frame that no restart replaces.
-- **Visits.** In each frame that's counted, at every pocket, a visit begins exactly when a molecule that isn't visiting holds an inner contact. It goes on as the same visit until the molecule holds none of the pocket's parts, and each return to the inner contacts adds one rattle.
-- **Departures.** Each visit that ends gives one departure, in that frame, and nothing else gives one. The visits that are still going on at the end are each listed once, as unfinished. Every stay is at least one frame.
+- **Visits.** In each frame that's counted, at every pocket, a visit begins exactly when a molecule that isn't visiting holds an inner contact. It goes on as the same visit until the frames that are counted show the molecule holding none of the pocket's parts for more than the grace in a row, and ends exactly then. Each return to the inner contacts adds one rattle, and each return from an absence adds one to its absences.
+- **Departures.** Each visit that ends gives one departure, dated to the first frame of that absence, and nothing else gives one. The visits that are still going on at the end are each listed once, as unfinished, and stop at their last frame with a contact. Every stay is at least one frame.
 - **Crashes.** A frame is only counted once a whole line of a later frame, or `end`, has shown that it's complete. A change with no line ending alters no contact and completes no frame. A run doesn't succeed if reading a log failed, or if one of its changes was refused.
-- **Restarts.** No frame is counted twice or out of order, and no line of a log counts a frame from where the next log begins. That one is only read if no frame is missing before it, and it takes over the contacts of the frame before. If its first frame has those same contacts, whether by `resume` or by listing them in any order, no visit begins, ends or changes.
+- **Restarts.** No frame is counted twice or out of order, and no line of a log counts a frame from where the next log begins. That one is only read if no frame is missing before it, and it takes over the contacts of the frame before. If its first frame has those same contacts, whether by `resume` or by listing them in any order, no visit begins or changes, and nor does the date of a visitor's absence. The only visits that end in that frame are those whose absence it makes too long, so with no grace none does.
 - **Shorter runs.** A run that's accepted has read every log, and ends at the last log's last complete frame, or just before that log if it has none. Its warnings end with one that it's shorter exactly when some log completed a later frame. That warning is made from the run's end, a log that got furthest, and how far it got.
-- **Displacements.** A departure names a displacer exactly when another molecule holds an inner contact then, on a visit that began after the leaver last came to the inner contacts. None that qualifies came later than the one that's named.
+- **Displacements.** A departure names a displacer exactly when another molecule holds an inner contact in the frame that it's dated to, on a visit that began after the leaver last came to the inner contacts. None that qualifies came later than the one that's named.
 - **Unfinished visits.** The summary counts each visit that it's given in one row of stays. An unfinished one adds nothing to the departures, the finished stays, the routes out or the displacements, and the status that's chosen for its CSV row comes with no departure's fields.
 
 The rest is only tested:
 - Splitting a log into lines, and handing each one to the proved code.
 - Parsing the definitions and the lines, and so refusing malformed ones.
+- Reading `--grace`, and handing it to the proved code.
 - That a good header, a good join between two logs and a last line that was cut short aren't refused.
 - Handing each visit to the summary or the CSV, and all the printing, including the warnings and their wording, the count of replaced frames and the exit code.
 - Which log is named if several got equally far, and that a refused run has no warning.
-- Routes, whether a visit was inside from the start, the statistics, the order of the rows, and which of two displacers that came together is named.
+- Routes and their reach across absences, whether a visit was inside from the start, the statistics, the order of the rows, and which of two displacers that came together is named.
 
-Besides examples, the CSV, the summary and the warnings of random runs with restarts and crashes are compared with a plain model's. Short runs are also restarted at every frame, and have each frame left out and each change doubled in turn. Short logs are cut off at every byte, and the built program is run on six million lines and on ten thousand pockets.
+Besides examples, the CSV, the summary and the warnings of random runs with restarts and crashes are compared with a plain model's, with no grace and with several. Short runs are also restarted at every frame, with and without a grace, are stopped at every frame, and have each frame left out and each change doubled in turn. Short logs are cut off at every byte, and the built program is run on six million lines, on ten thousand pockets, and with the longest grace and a quarter of a million absences open.
 
 It isn't proved that the program never panics. Indexes and sums that the compiler can't prove safe are checked as it runs.

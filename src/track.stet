@@ -66,7 +66,8 @@ pub spec fn is_next_stay(
   }
 }
 
-// Takes the molecule's place in a new frame, and returns the departure if that ends a visit.
+// Takes the molecule's place in a new frame, and returns the departure if that ends a visit. A move
+// outside can't be undone, so make it only once the absence is known to be too long to bridge.
 pub fn Track.move(edit self, frame: Frame, place: Place) -> Departure? {
   // A visit begins on reaching the inner contacts, and in no other way.
   claim if (old self).stay() is none {
