@@ -8,7 +8,7 @@ None.
 2. A visit ends exactly when the run shows its molecule absent, from both the inner and the surrounding contacts, for more frames in a row than the grace (`--grace`, 0 by default). The departure is dated to the first of them, so waiting never lengthens a stay. A rattle doesn't split a visit.
 3. A frame that's repeated after a restart counts once, and the restart's copy is the one that counts. A restart by itself changes no visit, and an absence carries across it. Only frames that count can lengthen or end an absence.
 4. An unfinished visit is never reported as a departure, even if a crash cut the log short, or the run ended in an absence that was still within the grace. A cut that may have shortened the run is never passed over in silence.
-5. Every visit is reported exactly once, whatever the grace.
+5. Each visit of a chosen molecule is reported exactly once, whatever the grace, and no other visit is. With no `--only`, every molecule is chosen.
 6. A molecule is only said to be displaced if it really left, and by another that came later and held an inner contact in the frame that the departure is dated to. A bridged or still open absence is never a displacement.
 7. A run with frames missing between its logs is refused, and so is a log that contradicts itself about a pocket's contacts.
 8. If a log completed a frame later than the last one that's reported, there's a warning that says so.
@@ -34,7 +34,10 @@ None.
 - A second `start` in one file is refused, as is an empty log, and a run with no complete frame.
 - A pocket needs an inner part, but no surrounding ones. It can't list a part twice.
 - If several molecules could have displaced one, the one whose visit began last is named, and a tie goes to the first by name. One newcomer can displace several.
-- All the molecules at a pocket share one set of statistics, whatever their kind.
+- All the chosen molecules at a pocket share one set of statistics, whatever their kind.
+- `--only` chooses among the rows, and changes none. So a molecule that isn't chosen is still named as a chosen one's displacer, and a contradiction in its contacts is still refused.
+- A displacement belongs to the visit that ended. If that molecule isn't chosen, it isn't listed, even if the displacer is chosen.
+- A KIND is only refused if it's empty, or has a space or a tab. Any other is taken and printed as it's given, even one that no name in a log could match, such as one with a `#` or a line break.
 - A route lists parts and gates in the order of the pocket's definition. Routes that are equally common are in order of their names.
 - CSV rows are in order of the frame that the departure is dated to, then of the pockets, then of the molecules' names. Unfinished visits come last.
 - Means are rounded half up, to one decimal place.
