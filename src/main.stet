@@ -4,7 +4,9 @@ import system
 import ./definitions
 import ./listing
 import ./logs { BadInput, Coverage }
+import ./occupancy { Visit }
 import ./pocket { Pocket }
+import ./selection { Kind, Selection }
 import ./summary { Summary, Top }
 import ./track { Grace }
 
@@ -13,16 +15,21 @@ import ./track { Grace }
 // Contacts flicker at the cutoff distance. With --grace N, a visit goes on through an absence of up
 // to N frames, in which the molecule holds none of the pocket's parts. Too long a grace joins
 // visits that were really separate, so try several values.
+//
+// With --only KIND, the report has just the visits of molecules whose name is KIND followed by
+// nothing but digits, or by nothing at all. Capitals matter. It chooses kinds and not single
+// molecules, so --only BEN1 chooses BEN10 too.
 data Options {
   pockets: cli.File,  // the pockets' definitions
   logs: logs.Files,   // a log for each restart, in order, or - for standard input
   csv: Bool,          // list every visit as CSV, in place of the summary
   top: Top = 10,      // how many routes and displacements to list
   grace: Grace = 0,   // bridge absences of up to N frames, from 0 to 1000000
+  only: List<Kind>,   // report on this kind of molecule
 }
 
 Options is cli.Cli {
-  pockets as "POCKETS", logs as "LOG", top as "--top N", grace as "--grace N"
+  pockets as "POCKETS", logs as "LOG", top as "--top N", grace as "--grace N", only as "--only KIND"
 }
 
 fn read_pockets(file: cli.File) -> List<Pocket> {
@@ -33,13 +40,19 @@ fn read_pockets(file: cli.File) -> List<Pocket> {
   }
 }
 
-fn report_text(coverage: Coverage, grace: Grace, summaries: Map<Text, Summary>) -> Text {
+fn report_text(
+  coverage: Coverage,
+  grace: Grace,
+  chosen: Selection,
+  summaries: Map<Text, Summary>,
+) -> Text {
   var text = "Frames {coverage.first} to {coverage.until - 1}\n"
   if coverage.replaced_frames > 0 {
     text.add("Frames that restarts replaced: {coverage.replaced_frames}\n")
   }
 
   if grace > 0 { text.add("Grace, in frames: {grace}\n") }
+  if not chosen.kinds.is_empty() { text.add("Only: {chosen.kinds.join(" ")}\n") }
   for name, of_pocket in summaries { text.add("\nPocket {name}: {of_pocket.text()}") }
   text
 }
@@ -48,31 +61,40 @@ fn warn(coverage: Coverage) {
   for warning in coverage.warnings { Log.line("visits: warning: {system.unquoted_line(warning)}") }
 }
 
-fn print_summary(pockets: [Pocket], options: Options) {
+// The molecules that aren't chosen are followed too, since they can displace those that are.
+fn read_chosen(
+  pockets: [Pocket],
+  options: Options,
+  chosen: Selection,
+  report: fn(Visit) fails io.Error,
+) -> Coverage {
+  logs.read_run(pockets, options.logs, options.grace, visit => {
+    if chosen.chooses(visit.molecule) { report(visit) }
+  })
+}
+
+fn print_summary(pockets: [Pocket], options: Options, chosen: Selection) {
   var summaries = Map.of(pockets, each => (each.name, Summary(options.top, options.grace)))
-  coverage =
-    logs.read_run(pockets, options.logs, options.grace, visit => summaries[visit.pocket].add(visit))
-  io.write_stdout(report_text(coverage, options.grace, summaries))
+  coverage = read_chosen(pockets, options, chosen, visit => summaries[visit.pocket].add(visit))
+  io.write_stdout(report_text(coverage, options.grace, chosen, summaries))
   warn(coverage)
 }
 
-fn print_listing(pockets: [Pocket], options: Options) {
+fn print_listing(pockets: [Pocket], options: Options, chosen: Selection) {
   io.with_stdout(add => {
     add(listing.heading(options.grace))
-    warn(
-      logs.read_run(
-        pockets,
-        options.logs,
-        options.grace,
-        visit => add(listing.row(visit, options.grace)),
-      )
-    )
+    warn(read_chosen(pockets, options, chosen, visit => add(listing.row(visit, options.grace))))
   })
 }
 
 fn run(options: Options) {
   pockets = read_pockets(options.pockets)
-  if options.csv { print_listing(pockets, options) } else { print_summary(pockets, options) }
+  chosen = Selection(options.only)
+  if options.csv {
+    print_listing(pockets, options, chosen)
+  } else {
+    print_summary(pockets, options, chosen)
+  }
 }
 
 fn main() -> u8 {
