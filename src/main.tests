@@ -762,6 +762,35 @@ test "such a run matches the model with a grace too" (seed: u64) with scenarios 
   })
 }
 
+const choices: List<List<Text>> = [
+  ["A"],
+  ["A1"],
+  ["AB"],
+  ["a", "B"],
+  ["A12", "A", "A12"],
+  ["AB", "A1"],
+  ["A", "AB"],
+]
+
+test "such a run matches the model with --only too" (seed: u64) with scenarios {
+  made = model.make_run(seed)
+  grace = Grace(seed % 3)
+  with_tool(() => {
+    for only in choices {
+      options = "--grace {grace} --only {only.join(" --only ")}"
+      expect run_drawn(made.logs, "--csv {options}") == CommandResult {
+        stdout: listing.heading(grace) + model.expected_rows(made.frames, grace, only),
+        stderr: expected_warnings(made),
+      }
+
+      outcome = run_drawn(made.logs, "--top 2 {options}")
+      expect outcome.exit_code == 0 and outcome.stderr == expected_warnings(made)
+      expect model_summary.without_layout(outcome.stdout)
+        == model_summary.expected_lines(made, 2, grace, only)
+    }
+  })
+}
+
 // The next tests run the program many times on each run, so they keep it short.
 fn short_run(seed: u64) -> List<model.Snapshot> { copy model.make_run(seed).frames.first_items(12) }
 

@@ -19,7 +19,8 @@ pub const sites: List<Site> = [
   Site { name: "Q", inner: [3], gates: [("2", [2]), ("6", [6])] },
 ]
 
-const molecules: List<Text> = ["A", "B", "C"]
+// They're in order of their names. The first two are of one kind.
+const molecules: List<Text> = ["A", "A12", "AB"]
 pub const first_frame = 100
 
 // The contacts that are held in one frame.
@@ -252,6 +253,19 @@ fn Visit.row(self, grace: Int) -> Text {
     + if grace > 0 { ",{@absences}\n" } else { "\n" }
 }
 
-pub fn expected_rows(frames: [Snapshot], grace: Int = 0) -> Text {
-  visits(frames, grace).map(visit => visit.row(grace)).join("")
+// A molecule's kinds are its name, and what's left as each digit is taken off the end.
+fn kinds_of(molecule: Str) -> List<Text> {
+  var name: Text = molecule, kinds: List<Text> = [molecule]
+  while name.pop() is some('0'..='9') { kinds.push(name) }
+  kinds
+}
+
+pub fn chosen_visits(frames: [Snapshot], grace: Int, only: [Text]) -> List<Visit> {
+  all = visits(frames, grace)
+  if only.is_empty() { return all }
+  all.filter(visit => kinds_of(visit.molecule).any(kind => only.has(kind)))
+}
+
+pub fn expected_rows(frames: [Snapshot], grace: Int = 0, only: [Text] = []) -> Text {
+  chosen_visits(frames, grace, only).map(visit => visit.row(grace)).join("")
 }

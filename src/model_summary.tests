@@ -7,7 +7,7 @@ pub fn without_layout(report: Str) -> List<Text> {
   report.lines().filter(line => not line.is_blank()).map(line => line.words().list().join(" "))
 }
 
-pub fn expected_lines(run: Run, top: Int, grace: Int = 0) -> List<Text> {
+pub fn expected_lines(run: Run, top: Int, grace: Int = 0, only: [Text] = []) -> List<Text> {
   var lines: List<Text> = [
     "Frames {model.first_frame} to {model.first_frame + run.frames.size - 1}",
   ]
@@ -16,7 +16,11 @@ pub fn expected_lines(run: Run, top: Int, grace: Int = 0) -> List<Text> {
   }
 
   if grace > 0 { lines.push("Grace, in frames: {grace}") }
-  all = model.visits(run.frames, grace)
+  var named = List<Text>()
+  for kind in only { named.push_unique(kind) }
+  if not named.is_empty() { lines.push("Only: {named.join(" ")}") }
+
+  all = model.chosen_visits(run.frames, grace, only)
   for site in model.sites {
     lines += pocket_lines(site.name, all.filter(visit => visit.pocket == site.name), top, grace)
   }

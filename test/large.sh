@@ -46,3 +46,8 @@ diff expected out
 log 0 1000000 | "$PROGRAM" pockets - --csv > out
 test "$(grep -c ',departed,.*,6,1,7,8,$' out)" = 100000
 test "$(tail -n 1 out)" = 'P,BOUND,unfinished,0,,1000001,0,(unknown),,'
+
+log 0 1000000 | "$PROGRAM" pockets - --csv --only W --only W1 > chosen
+grep -v ',BOUND,' out | diff - chosen
+log 0 1000000 | "$PROGRAM" pockets - --only BOUND > chosen
+grep -qx 'Pocket P: 1 visit, 0 departed, 1 unfinished' chosen
