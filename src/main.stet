@@ -88,6 +88,10 @@ fn print_listing(pockets: [Pocket], options: Options, chosen: Selection) {
 }
 
 fn run(options: Options) {
+  // No other molecule's visit reaches the summary or the CSV.
+  claim before Summary.add(_, visit) { selection.is_wanted(visit.molecule, options.only) }
+  claim before listing.row(visit, _) { selection.is_wanted(visit.molecule, options.only) }
+
   pockets = read_pockets(options.pockets)
   chosen = Selection(options.only)
   if options.csv {

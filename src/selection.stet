@@ -8,12 +8,35 @@ pub type Kind = Text
 // It has each kind once, in the order first given. With none, it chooses every molecule.
 pub type Selection { pub readonly kinds: List<Kind> }
 
-pub fn Selection.new(kinds: [Kind]) -> Selection { Selection { kinds: Set.of(kinds).keys() } }
+// Says that the name is the kind, followed by nothing but digits.
+spec fn is_named_for(name: [u8], kind: [u8]) -> Bool {
+  kind.size <= name.size
+    and name[..kind.size] == kind
+    and every byte in name[kind.size..] { '0' <= byte <= '9' }
+}
+
+// Says that a report with `--only` for each of these kinds should have the molecule's visits.
+pub spec fn is_wanted(molecule: Str, kinds: [Kind]) -> Bool {
+  kinds.is_empty() or any kind in kinds { is_named_for(molecule.bytes, kind.bytes) }
+}
+
+pub fn Selection.new(kinds: [Kind]) -> Selection {
+  // Dropping the repeats loses no molecule, and adds none.
+  claim every molecule: Text {
+    is_wanted(molecule, result.kinds) == is_wanted(molecule, kinds)
+  }
+
+  Selection { kinds: Set.of(kinds).keys() }
+}
 
 pub fn Selection.chooses(self, molecule: Str) -> Bool {
+  claim result == is_wanted(molecule, @kinds)
+
   @kinds.is_empty() or @kinds.any(kind => is_of_kind(molecule, kind))
 }
 
 fn is_of_kind(molecule: Str, kind: Str) -> Bool {
+  claim result == is_named_for(molecule.bytes, kind.bytes)
+
   molecule.strip_prefix(kind) is some(number) and number.bytes.all(byte => byte.is_digit())
 }
