@@ -4,7 +4,6 @@ import system
 import ./definitions
 import ./listing
 import ./logs { BadInput, Coverage }
-import ./occupancy { Visit }
 import ./pocket { Pocket }
 import ./selection { Kind, Selection }
 import ./summary { Summary, Top }
@@ -61,21 +60,14 @@ fn warn(coverage: Coverage) {
   for warning in coverage.warnings { Log.line("visits: warning: {system.unquoted_line(warning)}") }
 }
 
-// The molecules that aren't chosen are followed too, since they can displace those that are.
-fn read_chosen(
-  pockets: [Pocket],
-  options: Options,
-  chosen: Selection,
-  report: fn(Visit) fails io.Error,
-) -> Coverage {
-  logs.read_run(pockets, options.logs, options.grace, visit => {
-    if chosen.chooses(visit.molecule) { report(visit) }
-  })
-}
-
 fn print_summary(pockets: [Pocket], options: Options, chosen: Selection) {
   var summaries = Map.of(pockets, each => (each.name, Summary(options.top, options.grace)))
-  coverage = read_chosen(pockets, options, chosen, visit => summaries[visit.pocket].add(visit))
+  coverage = logs.read_run(pockets, options.logs, options.grace, visit => {
+    claim Summary.add.calls.size == Int(selection.is_wanted(visit.molecule, chosen.kinds))
+
+    if chosen.chooses(visit.molecule) { summaries[visit.pocket].add(visit) }
+  })
+
   io.write_stdout(report_text(coverage, options.grace, chosen, summaries))
   warn(coverage)
 }
@@ -83,10 +75,17 @@ fn print_summary(pockets: [Pocket], options: Options, chosen: Selection) {
 fn print_listing(pockets: [Pocket], options: Options, chosen: Selection) {
   io.with_stdout(add => {
     add(listing.heading(options.grace))
-    warn(read_chosen(pockets, options, chosen, visit => add(listing.row(visit, options.grace))))
+    coverage = logs.read_run(pockets, options.logs, options.grace, visit => {
+      claim listing.row.calls.size == Int(selection.is_wanted(visit.molecule, chosen.kinds))
+
+      if chosen.chooses(visit.molecule) { add(listing.row(visit, options.grace)) }
+    })
+
+    warn(coverage)
   })
 }
 
+// The molecules that aren't chosen are followed too, since they can displace those that are.
 fn run(options: Options) {
   // No other molecule's visit reaches the summary or the CSV.
   claim before Summary.add(_, visit) { selection.is_wanted(visit.molecule, options.only) }
