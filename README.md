@@ -69,8 +69,23 @@ When N is above 0, the summary has a line such as `Grace, in frames: 2`. Its tab
 
 A molecule is remembered until its absence is bridged or too long, so memory grows with the number that are absent at once, by up to a kilobyte each. With half a million absent at once, a run takes about twice as long.
 
+## Choosing kinds of molecule
+Waters can swamp a ligand's stays and routes. `--only KIND` reports the visits of one kind of molecule. Give it several times for several kinds, which then share one set of statistics.
+
+    tmp/visits examples/pockets.txt examples/run1.log examples/run2.log --only BEN --only NA
+
+A molecule is of a kind if its name is KIND followed by nothing but digits, 0 to 9, or by nothing at all. Capitals matter. So `NA` chooses NA7 and NA, but not NAD1, NA12B or na3, and `SO4` chooses SO412.
+
+**It chooses kinds and not single molecules, so `--only BEN1` chooses BEN10 too.**
+
+- The CSV has just the chosen molecules' rows, unchanged and in the same order. Each pocket's summary is made from those rows, and `--top` applies to what's left.
+- The other molecules are still followed, so a water can be named as the ligand's displacer. But a water that the ligand displaced isn't listed, since that was the water's visit.
+- The summary's opening lines end with one such as `Only: BEN NA`.
+- A pocket that no chosen molecule visited says `no visits`. A kind that matches nothing isn't an error, so check its spelling if they all say that.
+- A KIND that's empty, or has a space or a tab in it, is a wrong command line.
+
 ## What's proved, and what's tested
-The proofs begin with the pockets' definitions and the logs' lines as they've been parsed, and go as far as the visits that each line gives, and the choice to warn of a shorter run. These hold for every input, and every grace:
+The proofs begin with the pockets' definitions and the logs' lines as they've been parsed, and go as far as the visits that each line gives, and the choice to warn of a shorter run. They take up again where a visit is offered to the summary or the CSV. These hold for every input, and every grace:
 - **Contacts.** A change forms or breaks just its own contact, at every pocket that has the part. It's refused exactly when it's out of order, or contradicts a pocket's contacts in a frame that no restart replaces.
 - **Visits.** In each frame that's counted, at every pocket, a visit begins exactly when a molecule that isn't visiting holds an inner contact. It goes on as the same visit until the frames that are counted show the molecule holding none of the pocket's parts for more than the grace in a row, and ends exactly then. Each return to the inner contacts adds one rattle, and each return from an absence adds one to its absences.
 - **Departures.** Each visit that ends gives one departure, dated to the first frame of that absence, and nothing else gives one. The visits that are still going on at the end are each listed once, as unfinished, and stop at their last frame with a contact. Every stay is at least one frame.
@@ -79,16 +94,17 @@ The proofs begin with the pockets' definitions and the logs' lines as they've be
 - **Shorter runs.** A run that's accepted has read every log, and ends at the last log's last complete frame, or just before that log if it has none. Its warnings end with one that it's shorter exactly when some log completed a later frame. That warning is made from the run's end, a log that got furthest, and how far it got.
 - **Displacements.** A departure names a displacer exactly when another molecule holds an inner contact in the frame that it's dated to, on a visit that began after the leaver last came to the inner contacts. None that qualifies came later than the one that's named.
 - **Unfinished visits.** The summary counts each visit that it's given in one row of stays. An unfinished one adds nothing to the departures, the finished stays, the routes out or the displacements, and the status that's chosen for its CSV row comes with no departure's fields.
+- **Chosen kinds.** A molecule is chosen exactly when no kind was given, or its name is one of the kinds followed by nothing but digits. Each time that a visit is offered, one visit is added to a summary or made into a row if its molecule is chosen, and none if it isn't. No other molecule's visit is ever added or made into a row.
 
 The rest is only tested:
 - Splitting a log into lines, and handing each one to the proved code.
 - Parsing the definitions and the lines, and so refusing malformed ones.
-- Reading `--grace`, and handing it to the proved code.
+- Reading `--grace` and `--only`, refusing wrong values, and handing them to the proved code.
 - That a good header, a good join between two logs and a last line that was cut short aren't refused.
-- Handing each visit to the summary or the CSV, and all the printing, including the warnings and their wording, the count of replaced frames and the exit code.
+- Offering each visit once to the CSV or its own pocket's summary, and all the printing, including the `Only` line, the warnings and their wording, the count of replaced frames and the exit code.
 - Which log is named if several got equally far, and that a refused run has no warning.
 - Routes and their reach across absences, whether a visit was inside from the start, the statistics, the order of the rows, and which of two displacers that came together is named.
 
-Besides examples, the CSV, the summary and the warnings of random runs with restarts and crashes are compared with a plain model's, with no grace and with several. Short runs are also restarted at every frame, with and without a grace, are stopped at every frame, and have each frame left out and each change doubled in turn. Short logs are cut off at every byte, and the built program is run on six million lines, on ten thousand pockets, and with the longest grace and a quarter of a million absences open.
+Besides examples, the CSV, the summary and the warnings of random runs with restarts and crashes are compared with a plain model's, with no grace and with several, and with several choices of kinds. Short runs are also restarted at every frame, with and without a grace, are stopped at every frame, and have each frame left out and each change doubled in turn. Short logs are cut off at every byte, and the built program is run on six million lines, on ten thousand pockets, and with the longest grace and a quarter of a million absences open.
 
 It isn't proved that the program never panics. Indexes and sums that the compiler can't prove safe are checked as it runs.
