@@ -85,25 +85,31 @@ A molecule is of a kind if its name is KIND followed by nothing but digits, 0 to
 - A KIND that's empty, or has a space or a tab in it, is a wrong command line.
 
 ## What's proved, and what's tested
-The proofs begin with the pockets' definitions and the logs' lines as they've been parsed, and go as far as the visits that each line gives, and the choice to warn of a shorter run. They take up again where a visit is offered to the summary or the CSV. These hold for every input, and every grace:
-- **Contacts.** A change forms or breaks just its own contact, at every pocket that has the part. It's refused exactly when it's out of order, or contradicts a pocket's contacts in a frame that no restart replaces.
-- **Visits.** In each frame that's counted, at every pocket, a visit begins exactly when a molecule that isn't visiting holds an inner contact. It goes on as the same visit until the frames that are counted show the molecule holding none of the pocket's parts for more than the grace in a row, and ends exactly then. Each return to the inner contacts adds one rattle, and each return from an absence adds one to its absences.
-- **Departures.** Each visit that ends gives one departure, dated to the first frame of that absence, and nothing else gives one. The visits that are still going on at the end are each listed once, as unfinished, and stop at their last frame with a contact. Every stay is at least one frame.
-- **Crashes.** A frame is only counted once a whole line of a later frame, or `end`, has shown that it's complete. A change with no line ending alters no contact and completes no frame. A run doesn't succeed if reading a log failed, or if one of its changes was refused.
-- **Restarts.** No frame is counted twice or out of order, and no line of a log counts a frame from where the next log begins. That one is only read if no frame is missing before it, and it takes over the contacts of the frame before. If its first frame has those same contacts, whether by `resume` or by listing them in any order, no visit begins or changes, and nor does the date of a visitor's absence. The only visits that end in that frame are those whose absence it makes too long, so with no grace none does.
-- **Shorter runs.** A run that's accepted has read every log, and ends at the last log's last complete frame, or just before that log if it has none. Its warnings end with one that it's shorter exactly when some log completed a later frame. That warning is made from the run's end, a log that got furthest, and how far it got.
-- **Displacements.** A departure names a displacer exactly when another molecule holds an inner contact in the frame that it's dated to, on a visit that began after the leaver last came to the inner contacts. None that qualifies came later than the one that's named.
-- **Unfinished visits.** The summary counts each visit that it's given in one row of stays. An unfinished one adds nothing to the departures, the finished stays, the routes out or the displacements, and the status that's chosen for its CSV row comes with no departure's fields.
-- **Chosen kinds.** A molecule is chosen exactly when no kind was given, or its name is one of the kinds followed by nothing but digits. Each time that a visit is offered, one visit is added to a summary or made into a row if its molecule is chosen, and none if it isn't. No other molecule's visit is ever added or made into a row.
+The rules for turning a log's lines into visits are proved. Reading the files before that, and passing the visits on and printing them after it, are mostly only tested. So the proofs alone don't show that each visit is printed once, or with the right numbers.
+
+These are proved for every input and every grace. A frame **counts** if it's complete and no restart replaces it.
+- **Contacts.** A change forms or breaks just its own contact, at every pocket that has the part. A well-formed change with its line ending is refused exactly when it's out of order, or contradicts a pocket's contacts in a frame that no restart replaces.
+- **Visits.** A visit begins exactly when a molecule that isn't visiting holds an inner contact. It ends exactly when the molecule has been absent for more frames in a row than the grace. Only frames that count can begin or end one.
+- **Rattles and absences.** During a visit, each return to the inner contacts adds one rattle, and each return from an absence adds one to its absences.
+- **Departures.** Each visit that ends gives one departure, dated to the first frame of its last absence. Nothing else gives one. Every stay is at least one frame.
+- **Unfinished visits.** Each visit that's still going on at the end gives one unfinished visit, which stops at its last frame with a contact. In the summary, it adds nothing to the departures, the finished stays, the routes out or the displacements. In the CSV, it's given no frame of leaving, route out or displacer.
+- **Displacements.** A departure names a displacer exactly when a molecule meets the rule under "What the report means". If several do, it names one whose visit began last.
+- **Crashes.** A frame only counts once `end`, or a whole line of a later frame, has shown that it's complete. A change with no line ending has no effect. A run fails if reading a log fails, or if a change is refused.
+- **Restarts.** No frame counts twice or out of order, and the restart's copy is the one that counts. A run with frames missing between its logs fails. A log that begins with `resume` keeps the contacts of the frame before, and one that begins with `start` has just those that it lists.
+- **A restart by itself changes no visit.** If its first frame has the same contacts as the frame before, no visit begins there, and a visitor's absence keeps its date. A visit only ends there if that frame makes its absence too long, as it would with no restart.
+- **Shorter runs.** A run that's accepted ends at the last log's last complete frame, or just before that log if it has none. It gets a warning that it's shorter exactly when an earlier log got further. That's the last warning, and is about a log that got furthest.
+- **Chosen kinds.** A molecule is chosen exactly when no kind was given, or its name is one of the kinds followed by nothing but digits. A visit that's passed on to the report is taken once if its molecule is chosen, and otherwise never. The summary counts each visit that it takes in one row of stays.
 
 The rest is only tested:
-- Splitting a log into lines, and handing each one to the proved code.
-- Parsing the definitions and the lines, and so refusing malformed ones.
-- Reading `--grace` and `--only`, refusing wrong values, and handing them to the proved code.
+- Opening each log that was named, in the order given, and handing each of its lines to the proved code.
+- Parsing the pockets, the lines and the options, refusing malformed ones, and handing the rest to the proved code.
 - That a good header, a good join between two logs and a last line that was cut short aren't refused.
-- Offering each visit once to the CSV or its own pocket's summary, and all the printing, including the `Only` line, the warnings and their wording, the count of replaced frames and the exit code.
-- Which log is named if several got equally far, and that a refused run has no warning.
-- Routes and their reach across absences, whether a visit was inside from the start, the statistics, the order of the rows, and which of two displacers that came together is named.
+- Passing each visit on just once, to the CSV or to its own pocket's summary.
+- Routes, including their reach across absences and restarts, and whether a visit was inside from the start.
+- Working out a stay's length from its dates, the statistics, and the count of replaced frames.
+- The order of the rows, and which displacer or log is named in a tie.
+- The other warnings, and that a refused run has none.
+- All the printing, including the warnings' wording and the `Only` line, and the exit code.
 
 Besides examples, the CSV, the summary and the warnings of random runs with restarts and crashes are compared with a plain model's, with no grace and with several, and with several choices of kinds. Short runs are also restarted at every frame, with and without a grace, are stopped at every frame, and have each frame left out and each change doubled in turn. Short logs are cut off at every byte, and the built program is run on six million lines, on ten thousand pockets, and with the longest grace and a quarter of a million absences open.
 
