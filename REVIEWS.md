@@ -29,3 +29,27 @@ Smaller things:
 ### What README.md calls proved
 - It said that an accepted run is proved to have read every log. The claim only counts the logs that were read. In a scratch copy that opened the second log in place of each later one, when given ten or more, `read_run`'s claims were all still proved. The program has no such slip, and README.md now lists that job as only tested.
 - It said that a restart takes over the contacts of the frame before. Only one that begins with `resume` does, and README.md now says so.
+
+## 2027-01-09, at abd4edc
+**No bug was found.** This review looked where the one above didn't. That one's questions are still open.
+
+### What was tried
+- 400 crowded runs, built from known contacts, with up to 1,200 molecules or 40 pockets, restarts, graces and `--only`. They had long and non-ASCII names, negative and zero-padded parts, and frames that cross 10^8, 2^32, 2^53 and 10^16. The last log came through a pipe, in writes as small as a byte. All 331,157 CSV rows agreed with a new model, in order, as did the summaries' stays and commonest routes.
+- Pipes that stall for 330 s, on the pockets, a log or the output. A named pipe whose writer comes that late, and non-blocking pipes. Each gave the whole answer.
+- Signals in mid-log. An interrupt, a termination or a hang-up is never passed off as a crashed log, and a stop and continue does no harm.
+- A path with `..` after a link, a name that isn't UTF-8, a path of 1,400 bytes, folders, swapped arguments, gzip and UTF-16 logs, closed standard streams, and output appended to the log being read.
+- Size: 120 million lines, or 5.4 GB, with 30 million different molecules, took under 30 s and 13 MB. A crowd of 500,000 in the first frame doesn't slow the later ones. 100,000 pockets took 7 s, and a molecule that holds 1,000 parts took 8 s for 200,000 frames.
+
+### For the owner to decide
+Each follows the documented rules, but could mislead a user. The likeliest harm comes first. The pocket has `inner 1` and `surrounding 7 8`, and `/` is a line break.
+
+1. **A `resume` that's one frame early can erase a departure.** With `start 0 / 5 A + 1 / 80 A - 1 / end 80` and then `resume 80 / end 200`, A is unfinished after 196 frames. With `resume 81`, it departed after 75. It's an easy slip for a restart from frame 80's checkpoint, and the only sign is the summary's count of replaced frames. Should there be a warning when a restart's first frame differs from the copy that it replaces?
+2. **A restart that renames its molecules makes up a displacement.** With `start 0 / 5 W1 + 1 / end 100` and then `start 100 / 100 W2 + 1 / end 200`, W1 departs at frame 100, displaced by W2, with no warning. A log from another simulation would join in the same way. The same warning would catch this.
+3. **A molecule that takes its place back isn't a displacer.** In `start 0 / 1 B + 1 / 1 B + 7 / 5 B - 1 / 10 A + 1 / 20 B + 1 / 20 A - 1 / end 50`, B takes the inner part in the very frame that A loses it, but isn't named, since its visit is older. Yet in `start 0 / 1 BEN1 + 1 / 2 W1 + 1 / 1000000 BEN1 - 1 / end 1000001`, the summary says `W1 displaced BEN1`, after they shared the pocket for nearly a million frames. Should a return to the inner parts count as coming?
+4. **A grace doesn't cover a displacer's flicker.** Under `--grace 5`, in `start 0 / 1 A + 1 / 1 A + 7 / 10 B + 1 / 10 B + 8 / 10 A - 1 / 12 B - 1 / 12 A - 7 / 13 B + 1 / end 50`, B takes A's place but isn't named, as it's off the inner part for just frame 12. README.md says so. Should the grace apply here too?
+5. **A pockets file that's cut short is taken as whole.** If `surrounding 7 215` is cut to `surrounding 7 21`, with no line ending, a rattle through part 215 becomes a departure and a new visit, with no warning. A mistyped part would do the same. Should a pocket's part that no log mentions get a warning?
+
+Smaller things:
+- A contradiction is refused even in a crashed log's last frame, which is left out anyway. So a last line cut from `12 A - 215` to `12 A - 21` can refuse the run, if a filter has added a line ending.
+- Gates named `2a`, `F/G` or `Ω-loop` are refused. Neither README.md nor NOTES.md gives the rule, and the message asks for "a letter" without saying that it has to be ASCII.
+- A residue with an insertion code, such as `184A`, makes a log refused, even though it's in no pocket.
