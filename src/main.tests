@@ -704,6 +704,30 @@ test "a kind can't be empty or have a blank in it, and the help explains it" wit
   })
 }
 
+const small_pocket = "pocket S1\n  inner 1\n  surrounding 7 8\n"
+
+fn keeps_none(log: Str, frame: Int) -> Text {
+  "{log} keeps none of frame {frame}'s contacts, "
+    + "so check its names and whether it should begin with `resume`"
+}
+
+test "there's a warning if a `start` keeps none of the contacts" with scenarios {
+  with_tool(() => {
+    write_file("pockets", small_pocket)
+    expect run_on("start 0,5 BEN1 + 1,end 99,|start 100,end 200,", "--csv")
+      == listed(["S1,BEN1,departed,5,100,95,0,(direct),(direct),"], [keeps_none("b", 99)])
+
+    renamed = "start 0,2 NA1 + 50,5 WAT1 + 1,end 110,|start 100,100 NA1 + 50,100 WAT2 + 1,end 200,"
+    expect run_on(renamed, "--csv") == listed(
+      [
+        "S1,WAT1,departed,5,100,95,0,(direct),(direct),WAT2",
+        "S1,WAT2,unfinished,100,,101,0,(direct),,",
+      ],
+      [keeps_none("b", 99)],
+    )
+  })
+}
+
 // Runs the logs against the model's pockets.
 fn run_drawn(drawn: [Text], options: Str) -> CommandResult {
   write_file("pockets", model.pockets_file)
