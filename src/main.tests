@@ -740,9 +740,11 @@ fn run_drawn(drawn: [Text], options: Str) -> CommandResult {
   run_command(command)
 }
 
-fn expected_warnings(made: model.Run) -> Text {
-  made.warnings.map(warning => "visits: warning: {warning}\n").join("")
+fn warning_lines(warnings: [Text]) -> Text {
+  warnings.map(warning => "visits: warning: {warning}\n").join("")
 }
+
+fn expected_warnings(made: model.Run) -> Text { warning_lines(made.warnings) }
 
 test "a run with restarts and crashes matches the model" (seed: u64) with scenarios {
   made = model.make_run(seed)
@@ -823,9 +825,14 @@ fn check_restarts(frames: [model.Snapshot], options: Str) {
   expect unbroken.exit_code == 0
   for at in 1..frames.size {
     for (first_until, resumes) in [(at, false), (at, true), (frames.size, at % 2 == 0)] {
-      first = model.plain_log(frames, 0, first_until)
-      restart = model.plain_log(frames, at, frames.size, resumes)
-      expect run_drawn([first, restart], options) == unbroken
+      drawn = [
+        model.plain_log(frames, 0, first_until),
+        model.plain_log(frames, at, frames.size, resumes),
+      ]
+
+      // Every contact may really break in that frame, which looks like a slip.
+      stderr = warning_lines(model.restart_warnings(drawn, [0, at], frames))
+      expect run_drawn(drawn, options) == CommandResult { ..unbroken, stderr }
     }
   }
 }
@@ -836,6 +843,25 @@ test "a restart at any frame changes no visit" (seed: u64) with scenarios {
 
 test "a restart at any frame changes no visit with a grace either" (seed: u64) with scenarios {
   with_tool(() => check_restarts(short_run(seed), "--csv --grace {1 + seed % 4}"))
+}
+
+test "a wrong `start` or new names never change the report in silence" (seed: u64) with scenarios {
+  frames = short_run(seed)
+  with_tool(() => {
+    unbroken = run_drawn([model.plain_log(frames, 0, frames.size)], "--csv")
+    for at in 1..frames.size {
+      first = model.plain_log(frames, 0, at)
+      for slip in [
+        model.plain_log(frames, at, frames.size, resumes: true).replace("resume", "start"),
+        model.plain_log(frames, at, frames.size).replace(" A", " ZA"),
+      ] {
+        outcome = run_drawn([first, slip], "--csv")
+        expect outcome.stdout.replace("ZA", "A").lines().sorted()
+            == unbroken.stdout.lines().sorted()
+          or outcome.stderr != ""
+      }
+    }
+  })
 }
 
 test "stopping a run early changes no departure, and lengthens no stay" (seed: u64) with scenarios {
@@ -989,7 +1015,7 @@ test "the model's runs with a grace have every kind of absence" {
 
 test "the model's summaries have every kind of line" {
   lines = List
-    .filled_by(20, seed => model.make_run(u64(seed)))
+    .filled_by(50, seed => model.make_run(u64(seed)))
     .flat_map(made => model_summary.expected_lines(made, 3) + made.warnings)
   marks = [
     "restarts replaced",
@@ -999,6 +1025,7 @@ test "the model's summaries have every kind of line" {
     " more",
     "frames so far",
     "replaces all of",
+    "keeps none of",
     "no `end` line",
     "went on to frame",
   ]

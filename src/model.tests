@@ -36,15 +36,10 @@ pub data Run {
 pub fn make_run(seed: u64) -> Run {
   var rng = random.new(seed), run = Run {}, start = 0
   var completed = List<(Int, Int)>()  // Each complete frame of each log, and that log's number.
+  var starts = List<Int>()
   for number in 0..=rng.below(4) {
-    previous_start = start
     start = max(start, run.frames.size - rng.below(6))
-    if number > 0 and start == previous_start {
-      run.warnings.push(
-        "log{number} replaces all of log{number - 1}, as it begins at the same frame"
-      )
-    }
-
+    starts.push(start)
     run.replaced_frames += run.frames.size - start
     run.frames.truncate(start)
     log = simulate_log(edit run.frames, edit rng)
@@ -52,6 +47,7 @@ pub fn make_run(seed: u64) -> Run {
     for at in start..run.frames.size { completed.push((first_frame + at, number)) }
   }
 
+  run.warnings = restart_warnings(run.logs, starts, run.frames)
   last = run.logs.size - 1
   if not run.logs[last].contains("end") {
     run.warnings.push(
@@ -70,12 +66,44 @@ pub fn make_run(seed: u64) -> Run {
   run
 }
 
+// `starts` has the position in `frames` of each log's first frame.
+pub fn restart_warnings(logs: [Text], starts: [Int], frames: [Snapshot]) -> List<Text> {
+  var warnings = List<Text>()
+  for number in 1..logs.size {
+    (name, earlier, at) = ("log{number}", "log{number - 1}", starts[number])
+    if at == starts[number - 1] {
+      warnings.push("{name} replaces all of {earlier}, as it begins at the same frame")
+    }
+
+    counted_until = starts.get(number + 1) else frames.size
+    if counted_until == at { continue }
+    if logs[number].starts_with("start") and at > 0 {
+      held = frames[at - 1].filter(((_, part)) => is_in_a_pocket(part))
+      if not held.is_empty() and not held.any(contact => frames[at].has(contact)) {
+        warnings.push(
+          "{name} keeps none of frame {first_frame + at - 1}'s contacts, "
+            + "so check its names and whether it should begin with `resume`"
+        )
+      }
+    }
+  }
+
+  warnings
+}
+
+fn is_in_a_pocket(part: Int) -> Bool {
+  sites.any(site => site.inner.has(part) or site.gates.any(((_, parts)) => parts.has(part)))
+}
+
 // Adds some frames to the run, and returns their log.
 fn simulate_log(edit frames: List<Snapshot>, edit rng: random.Rng) -> Text {
   resumes = not frames.is_empty() and rng.below(2) == 0
   var held: Snapshot = frames.last() else Set()
   var logged: Snapshot = if resumes { held } else { Set() }
   var log = "{if resumes { "resume" } else { "start" }} {first_frame + frames.size}\n"
+
+  // Some restarts lose their contacts, though the first frame may happen to bring one back.
+  if not resumes and rng.below(3) == 0 { held.clear() }
 
   // A restart may crash before it has finished a frame.
   length = if not frames.is_empty() and rng.below(6) == 0 { 0 } else { 1 + rng.below(40) }
