@@ -12,11 +12,13 @@ None.
 6. A molecule is only said to be displaced if it really left, and by another that came later and held an inner contact in the frame that the departure is dated to. A bridged or still open absence is never a displacement.
 7. A run with frames missing between its logs is refused, and so is a log that contradicts itself about a pocket's contacts.
 8. If a log completed a frame later than the last one that's reported, there's a warning that says so.
+9. A warning of a likely slip is given exactly when README.md's rule for it says, and changes no report or exit code.
 
 ## Other rules
 - Logs have the format that README.md defines, with a file for each restart.
 - A restart from before the previous restart is refused, since that looks the same as logs given in the wrong order. Leave out the log that was abandoned.
 - The run ends where its last log does. If that's before an earlier log's last complete frame, one warning names the log that got furthest, and that frame. A tie goes to the log that was given last. It comes after the other warnings, and a refused run doesn't print it.
+- The restarts' warnings are in the logs' order, and a log's slip comes after any warning that it replaces all of another. Then comes the warning of a cut last log. A refused run prints no warning.
 - An earlier log that stops in its `end` line is taken at its word, with no warning, since the visits are the same either way.
 - Reaching any one inner contact begins a visit, unless one is going on.
 - A molecule that starts among the surrounding parts isn't visiting. If it goes in and leaves, that's a whole visit, whose route in begins with the parts that it held at the start.

@@ -41,6 +41,11 @@ Frames are numbered one by one through the whole run, and lines are in order of 
 - There's a warning unless the last log has an `end` line with a line ending, since `end 20` could be what's left of `end 200`.
 - The run ends where the last log does, even if an earlier one got further. That one's later frames are dropped, with any departures in them, and there's a warning: `the run ends at frame 419, but run1.log went on to frame 1000`.
 
+### Restarts that look like slips
+The logs can't show what was meant, so these warnings change neither the report nor the exit code. **A sound restart can get one, and a slip that doesn't fit these rules gets none.** They ignore parts that are in no pocket, and there's none for a restart whose first frame is incomplete, or is replaced by a later restart.
+
+- A `start` that should have been `resume`, or that renames its molecules, makes up departures. There's a warning if some contact was held in the frame before, and the restart's first frame holds none of those: `run2.log keeps none of frame 99's contacts`. A contact is one molecule with one part, and all pockets and molecules are judged together, whatever `--only` says. So it's also given if they all really broke in that frame, and it isn't given if even one is kept.
+
 ## What the report means
 - An **absence** is an unbroken series of frames in which a molecule holds none of a pocket's parts, inner or surrounding.
 - A **visit** begins in the first frame in which the molecule holds an inner contact, and ends in the first frame of an absence that's longer than the grace. With no `--grace`, that's any absence. The stay is the difference, in frames.

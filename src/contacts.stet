@@ -4,6 +4,8 @@ import ./track { Place }
 
 pub type Conflict = already_formed | not_formed
 
+pub data Contact { molecule: Text, part: Part }
+
 pub type Contacts {
   pub readonly pocket: Pocket,
   held: Map<Text, List<Part>> = Map(),
@@ -58,6 +60,19 @@ pub fn Contacts.new(take pocket: Pocket) -> Contacts {
   }
 
   Contacts { pocket }
+}
+
+pub fn Contacts.has(self, contact: Contact) -> Bool {
+  @held.get(contact.molecule) is some(parts) and parts.has(contact.part)
+}
+
+pub fn Contacts.list(self) -> List<Contact> {
+  var listed = List<Contact>()
+  for molecule, parts in @held {
+    for part in parts { listed.push(Contact { molecule, part }) }
+  }
+
+  listed
 }
 
 pub fn Contacts.add(edit self, molecule: Str, part: Part) {

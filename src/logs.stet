@@ -111,6 +111,7 @@ pub fn read_run(
 
     part = read_log(edit log, restart.header.frame, edit run, report)
     check_no_gap(log, restart, run.open_frame)
+    if slip_warning(log.name, part) is some(warning) { warnings.push(warning) }
     replaced_frames += part.replaced_frames()
     if part.complete_until >= furthest.until {
       furthest = Reach { name: log.name, until: part.complete_until }
@@ -122,6 +123,7 @@ pub fn read_run(
   last_part = read_log(edit log, none, edit run, report)
   prove last_part.complete_until == run.open_frame
   prove no_log_got_past(max(furthest.until, run.open_frame))
+  if slip_warning(log.name, last_part) is some(warning) { warnings.push(warning) }
   if not last_part.is_whole { warnings.push(cut_short_warning(log.name, last_part)) }
   if run.open_frame < furthest.until { warnings.push(shortfall_warning(run.open_frame, furthest)) }
 
@@ -131,6 +133,13 @@ pub fn read_run(
 
   for visit in run.unfinished() { report(visit) }
   Coverage { first: run.first_frame, until: run.open_frame, replaced_frames, warnings }
+}
+
+// The logs can't show what was meant, so a restart that looks like a slip is still followed.
+fn slip_warning(name: Str, part: Segment) -> Text? {
+  if not part.has_lost_all_contacts { return none }
+  "{name} keeps none of frame {part.header.frame - 1}'s contacts, "
+    + "so check its names and whether it should begin with `resume`"
 }
 
 fn cut_short_warning(name: Str, part: Segment) -> Text {

@@ -728,6 +728,51 @@ test "there's a warning if a `start` keeps none of the contacts" with scenarios 
   })
 }
 
+test "a `start` is judged by the pockets' contacts at the end of its first frame" with scenarios {
+  first = "start 0,5 A + 1,5 B + 3,5 C + 50,end 9,"
+  with_tool(() => {
+    write_file("pockets", "{one_pocket}pocket Q\ninner 3\n")
+    for (restarts, is_warned) in [
+      ("start 10,10 B + 3,end 20,", false),  // One is enough, at any pocket and of any kind.
+      ("start 10,10 A + 1,11 A - 1,end 20,", false),
+      ("start 10,10 A + 1,10 A - 1,10 A + 1,end 10,", false),
+      ("start 10,10 A + 1,10 A - 1,end 20,", true),
+      ("start 10,10 A + 2,10 B + 1,10 C + 50,end 20,", true),
+      ("start 10,11 A + 1,end 20,", true),
+      ("start 10,end 10,", true),
+      ("start 6,end 20,", true),
+      ("start 5,end 20,", false),  // Nothing was held in frame 4.
+      ("start 10,end 20,|resume 11,end 20,", true),
+    ] {
+      outcome = run_on("{first}|{restarts}", "--only A")
+      frame = restarts.cut(',').0.trim_prefix("start ").to_int() else panic("it's a number")
+      expect outcome.exit_code == 0
+      expect outcome.stderr
+        == warning_lines(if is_warned { [keeps_none("b", frame - 1)] } else { [] })
+    }
+
+    expect run_on("start 0,5 C + 50,end 9,|start 10,end 20,").stderr == ""
+  })
+}
+
+test "a `start` only gets that warning if its first frame counts" with scenarios {
+  first = "start 0,5 A + 1,end 9,"
+  replaced = "c replaces all of b, as it begins at the same frame"
+  with_tool(() => {
+    expect run_on("{first}|start 10,10 B + 1,11 B - 1").stderr
+      == warning_lines(["b has no `end` line, so frame 10 may be incomplete and is left out"])
+    expect run_on("{first}|start 10,end 20,|resume 10,end 20,").stderr == warning_lines([replaced])
+    expect run_on("{first}|start 10,10 A + 1,end 20,|start 10,15 B + 1,").stderr == warning_lines([
+      replaced,
+      keeps_none("c", 9),
+      "c has no `end` line, so frame 15 may be incomplete and is left out",
+      "the run ends at frame 14, but b went on to frame 20",
+    ])
+    expect run_on("{first}|start 10,15 A - 1,end 20,")
+      == refusal("b:2: A doesn't hold a contact with part 1")
+  })
+}
+
 // Runs the logs against the model's pockets.
 fn run_drawn(drawn: [Text], options: Str) -> CommandResult {
   write_file("pockets", model.pockets_file)

@@ -4,8 +4,6 @@ part of segment
 import ./pocket { Part }
 import ./track { Span }
 
-pub data Contact { molecule: Text, part: Part }
-
 // Says that the listing has just those of a pocket's contacts that the survey holds, in any order.
 pub spec fn lists_what_is_held(listed: [Contact], survey: Survey) -> Bool {
   every site in survey.sites {

@@ -1,6 +1,7 @@
 // Reads one log, a line at a time, and feeds the frames that are known to be complete to a survey.
 part restart_proof
 
+import ./contacts { Contact }
 import ./log_line { Change, Header }
 import ./occupancy { Visit }
 import ./survey { Survey }
@@ -9,6 +10,7 @@ import ./track { Frame }
 pub data Mistake { message: Text }
 
 pub type Segment {
+  pub readonly header: Header,
   // Where the next log begins. Its frames replace this one's from there on.
   pub readonly cut: Frame?,
   // The log has all of the frames before this one. A frame is only known to be complete once a
@@ -17,6 +19,10 @@ pub type Segment {
   pub readonly has_ended: Bool = false,
   // Its `end` line has a line ending, so the frame's number can't have lost any digits.
   pub readonly is_whole: Bool = false,
+  // The contacts that its `start` broke. They're forgotten once its first frame has been counted.
+  broken: List<Contact> = [],
+  // There were some, and that frame held none of them again.
+  pub readonly has_lost_all_contacts: Bool = false,
 }
 
 pub fn Segment.begin(header: Header, cut: Frame?, edit survey: Survey) -> Segment {
@@ -48,10 +54,14 @@ pub fn Segment.begin(header: Header, cut: Frame?, edit survey: Survey) -> Segmen
     fail Mistake { message: "there's no earlier frame to resume from" }
   }
 
-  part = Segment { cut, complete_until: header.frame }
+  var part = Segment { header, cut, complete_until: header.frame }
 
   // The contacts that the log lists again form in the same frame, so their visits carry on.
-  if not header.keeps_contacts and part.owns(header.frame) { survey.break_all_contacts() }
+  if not header.keeps_contacts and part.owns(header.frame) {
+    part.broken = survey.held_contacts()
+    survey.break_all_contacts()
+  }
+
   part
 }
 
@@ -161,7 +171,7 @@ pub fn Segment.add_line(edit self, text: [u8], edit survey: Survey, edit visits:
     :header(_) => fail Mistake { message: "each restart needs a log of its own" }
     :change(change) => {
       @reach(change.frame)
-      survey.advance_to(@counted_until(), edit visits)
+      @count_frames(edit survey, edit visits)
       if @owns(change.frame) { apply(change, edit survey) }
     }
     :end(frame) => {
@@ -169,9 +179,18 @@ pub fn Segment.add_line(edit self, text: [u8], edit survey: Survey, edit visits:
       @complete_until = frame + 1
       @has_ended = true
       @is_whole = text.ends_with("\n")
-      survey.advance_to(@counted_until(), edit visits)
+      @count_frames(edit survey, edit visits)
     }
   }
+}
+
+fn Segment.count_frames(edit self, edit survey: Survey, edit visits: List<Visit>) {
+  if not @broken.is_empty() and @counted_until() > @header.frame {
+    @has_lost_all_contacts = not @broken.any(contact => survey.holds(contact))
+    @broken = []
+  }
+
+  survey.advance_to(@counted_until(), edit visits)
 }
 
 fn Segment.is_valid_end(self, text: [u8]) -> Bool {

@@ -1,4 +1,5 @@
 // Follows every pocket through a run.
+import ./contacts { Contact }
 import ./occupancy { Visit }
 import ./pocket { Part, Pocket }
 import ./site { Site }
@@ -176,6 +177,14 @@ fn index_parts(pockets: [Pocket]) -> Map<Part, List<Size>> {
   }
 
   index
+}
+
+// A contact is listed once for each pocket that has its part.
+pub fn Survey.held_contacts(self) -> List<Contact> { @sites.flat_map(site => site.contacts.list()) }
+
+pub fn Survey.holds(self, contact: Contact) -> Bool {
+  positions = @sites_by_part.get(contact.part) else return false
+  positions.any(position => @sites[position].contacts.has(contact))
 }
 
 // A contact with a part that's in no pocket is passed over.
