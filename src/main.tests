@@ -773,6 +773,23 @@ test "a `start` only gets that warning if its first frame counts" with scenarios
   })
 }
 
+fn has_no_change(log: Str, frame: Int, earlier: Str) -> Text {
+  "{log} has no change in frame {frame}, though {earlier} has, so check its `resume` line"
+}
+
+test "there's a warning if a `resume` replaces a frame's changes with none" with scenarios {
+  with_tool(() => {
+    write_file("pockets", small_pocket)
+    expect run_on("start 0,5 BEN1 + 1,80 BEN1 - 1,end 80,|resume 80,end 200,", "--csv")
+      == listed(["S1,BEN1,unfinished,5,,196,0,(direct),,"], [has_no_change("b", 80, "a")])
+
+    of_water = "start 0,5 BEN1 + 1,end 49,|resume 50,60 WAT1 + 7,80 WAT1 - 7,end 90,"
+      + "|resume 80,80 WAT1 + 50,120 BEN1 - 1,end 200,"
+    expect run_on(of_water, "--only BEN --csv")
+      == listed(["S1,BEN1,departed,5,120,115,0,(direct),(direct),"], [has_no_change("c", 80, "b")])
+  })
+}
+
 // Runs the logs against the model's pockets.
 fn run_drawn(drawn: [Text], options: Str) -> CommandResult {
   write_file("pockets", model.pockets_file)
