@@ -926,6 +926,21 @@ test "a wrong `start` or new names never change the report in silence" (seed: u6
   })
 }
 
+test "a `resume` that's one frame early never changes the report in silence" (seed: u64)
+    with scenarios {
+  frames = short_run(seed)
+  with_tool(() => {
+    unbroken = run_drawn([model.plain_log(frames, 0, frames.size)], "--csv")
+    for at in 2..frames.size {
+      frame = model.first_frame + at
+      slip = model.plain_log(frames, at, frames.size, resumes: true)
+        .replace("resume {frame}", "resume {frame - 1}")
+      outcome = run_drawn([model.plain_log(frames, 0, at), slip], "--csv")
+      expect outcome == unbroken or outcome.stderr != ""
+    }
+  })
+}
+
 test "stopping a run early changes no departure, and lengthens no stay" (seed: u64) with scenarios {
   frames = short_run(seed)
   options = "--csv --grace {1 + seed % 4}"
@@ -1088,6 +1103,7 @@ test "the model's summaries have every kind of line" {
     "frames so far",
     "replaces all of",
     "keeps none of",
+    "has no change in",
     "no `end` line",
     "went on to frame",
   ]

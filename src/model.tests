@@ -86,9 +86,27 @@ pub fn restart_warnings(logs: [Text], starts: [Int], frames: [Snapshot]) -> List
         )
       }
     }
+
+    frame = first_frame + at
+    if logs[number].starts_with("resume")
+        and not has_change(logs[number], frame)
+        and has_change(logs[number - 1], frame) {
+      warnings.push(
+        "{name} has no change in frame {frame}, though {earlier} has, so check its `resume` line"
+      )
+    }
   }
 
   warnings
+}
+
+// Says whether the log has a whole line for a pocket's part in that frame.
+fn has_change(log: Str, frame: Int) -> Bool {
+  log.cut_last('\n').0.lines().any(line => {
+    line.words().list() is [number, _, _, part]
+      and number == "{frame}"
+      and is_in_a_pocket(part.to_int() else panic("it's a number"))
+  })
 }
 
 fn is_in_a_pocket(part: Int) -> Bool {
