@@ -45,6 +45,7 @@ Frames are numbered one by one through the whole run, and lines are in order of 
 The logs can't show what was meant, so these warnings change neither the report nor the exit code. **A sound restart can get one, and a slip that doesn't fit these rules gets none.** They ignore parts that are in no pocket, and there's none for a restart whose first frame is incomplete, or is replaced by a later restart.
 
 - A `start` that should have been `resume`, or that renames its molecules, makes up departures. There's a warning if some contact was held in the frame before, and the restart's first frame holds none of those: `run2.log keeps none of frame 99's contacts`. A contact is one molecule with one part, and all pockets and molecules are judged together, whatever `--only` says. So it's also given if they all really broke in that frame, and it isn't given if even one is kept.
+- A `resume` that's one frame early erases that frame's changes, and any departure with them. There's a warning if the restart has no line for a pocket's part in its first frame, but the log just before it has a whole one in that frame, for any molecule: `run2.log has no change in frame 80, though run1.log has`. So it's also given if the frame really went differently the second time, and it isn't given if the restart has any such line there.
 
 ## What the report means
 - An **absence** is an unbroken series of frames in which a molecule holds none of a pocket's parts, inner or surrounding.

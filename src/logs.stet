@@ -23,6 +23,9 @@ pub data Coverage { first: Frame, until: Frame, replaced_frames: i128, warnings:
 // A log that has been read as far as its header.
 unique type Log { name: Text, reader: io.Reader, lines: streams.LineReader, header: Header }
 
+// A log that has been read to its end.
+data Finished { name: Text, part: Segment }
+
 // How far a log got, with `until` just past its last complete frame.
 data Reach { name: Text, until: Frame }
 
@@ -97,6 +100,7 @@ pub fn read_run(
   var log = open_log(files[0]), run = Survey(pockets, log.header.frame, grace)
   var replaced_frames: i128 = 0, warnings = List<Text>()
   var furthest = Reach { name: log.name, until: run.first_frame }
+  var previous: Finished? = none
 
   // A log can't be read until the next one's header has said which of its frames count.
   for file in files[1..] {
@@ -111,19 +115,20 @@ pub fn read_run(
 
     part = read_log(edit log, restart.header.frame, edit run, report)
     check_no_gap(log, restart, run.open_frame)
-    if slip_warning(log.name, part) is some(warning) { warnings.push(warning) }
+    if slip_warning(log.name, part, previous) is some(warning) { warnings.push(warning) }
     replaced_frames += part.replaced_frames()
     if part.complete_until >= furthest.until {
       furthest = Reach { name: log.name, until: part.complete_until }
     }
 
+    previous = Finished { name: log.name, part }
     log = restart
   }
 
   last_part = read_log(edit log, none, edit run, report)
   prove last_part.complete_until == run.open_frame
   prove no_log_got_past(max(furthest.until, run.open_frame))
-  if slip_warning(log.name, last_part) is some(warning) { warnings.push(warning) }
+  if slip_warning(log.name, last_part, previous) is some(warning) { warnings.push(warning) }
   if not last_part.is_whole { warnings.push(cut_short_warning(log.name, last_part)) }
   if run.open_frame < furthest.until { warnings.push(shortfall_warning(run.open_frame, furthest)) }
 
@@ -136,10 +141,19 @@ pub fn read_run(
 }
 
 // The logs can't show what was meant, so a restart that looks like a slip is still followed.
-fn slip_warning(name: Str, part: Segment) -> Text? {
-  if not part.has_lost_all_contacts { return none }
-  "{name} keeps none of frame {part.header.frame - 1}'s contacts, "
-    + "so check its names and whether it should begin with `resume`"
+fn slip_warning(name: Str, part: Segment, previous: Finished?) -> Text? {
+  earlier = try previous
+  first = part.header.frame
+  if part.counted_until() == first { return none }
+
+  if part.header.keeps_contacts {
+    if part.has_change_at_start or not earlier.part.has_change_at_cut { return none }
+    "{name} has no change in frame {first}, though {earlier.name} has, so check its `resume` line"
+  } else {
+    if not part.has_lost_all_contacts { return none }
+    "{name} keeps none of frame {first - 1}'s contacts, "
+      + "so check its names and whether it should begin with `resume`"
+  }
 }
 
 fn cut_short_warning(name: Str, part: Segment) -> Text {

@@ -790,6 +790,56 @@ test "there's a warning if a `resume` replaces a frame's changes with none" with
   })
 }
 
+test "a `resume` is judged by the whole lines for a pocket's parts in its first frame"
+    with scenarios {
+  with_tool(() => {
+    for (earlier, restart, is_warned) in [
+      ("10 A - 1,", "end 20,", true),  // The earlier log needn't have completed the frame.
+      ("10 B + 7,10 B - 7,end 15,", "end 20,", true),
+      ("10 A - 1,end 15,", "10 A + 50,11 A - 1,end 20,", true),
+      ("10 A - 1,end 10,", "end 10,", true),
+      ("10 A - 1,end 15,", "10 B + 7,10 B - 7,end 20,", false),
+      ("10 A + 50,10 A - 1", "end 20,", false),
+      ("9 B + 7,10 A + 50,11 A - 1,end 15,", "end 20,", false),
+    ] {
+      outcome = run_on("start 0,5 A + 1,{earlier}|resume 10,{restart}")
+      expect outcome.exit_code == 0
+      expect outcome.stderr
+        == warning_lines(if is_warned { [has_no_change("b", 10, "a")] } else { [] })
+    }
+  })
+}
+
+test "a `resume` is compared with the log just before it, if its first frame counts"
+    with scenarios {
+  first = "start 0,5 A + 1,10 A - 1,end 10,"
+  replaced = "c replaces all of b, as it begins at the same frame"
+  with_tool(() => {
+    expect run_on("{first}|resume 10,10 B + 50,").stderr == warning_lines([
+      "b has no `end` line, so frame 10 may be incomplete and is left out",
+      "the run ends at frame 9, but a went on to frame 10",
+    ])
+    expect run_on("{first}|resume 10,end 20,|resume 10,end 20,").stderr == warning_lines([replaced])
+    expect run_on("{first}|start 10,10 A + 1,|resume 10,end 20,").stderr
+      == warning_lines([replaced, has_no_change("c", 10, "b")])
+    expect run_on("{first}|resume 10,end 20,|start 15,end 20,").stderr
+      == warning_lines([has_no_change("b", 10, "a"), keeps_none("c", 14)])
+    expect run_on("{first}|resume 10,end 20,|resume 30,end 40,")
+      == refusal("frames 21 to 29 are missing between b and c")
+  })
+}
+
+test "restarts that repeat a change or keep a contact get no warning" with scenarios {
+  logs = "start 0,5 BEN1 + 1,6 WAT1 + 7,end 99,|start 100,100 WAT1 + 7,150 WAT1 + 1,end 150,"
+    + "|resume 150,150 WAT1 + 1,end 200,"
+  with_tool(() => {
+    write_file("pockets", small_pocket)
+    expect run_on(logs, "--csv") == listed([
+      "S1,BEN1,departed,5,100,95,0,(direct),(direct),", "S1,WAT1,unfinished,150,,51,0,7,,",
+    ])
+  })
+}
+
 // Runs the logs against the model's pockets.
 fn run_drawn(drawn: [Text], options: Str) -> CommandResult {
   write_file("pockets", model.pockets_file)

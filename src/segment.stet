@@ -23,6 +23,9 @@ pub type Segment {
   broken: List<Contact> = [],
   // There were some, and that frame held none of them again.
   pub readonly has_lost_all_contacts: Bool = false,
+  // It has a whole line for a pocket's part in its first frame, or in the next log's first frame.
+  pub readonly has_change_at_start: Bool = false,
+  pub readonly has_change_at_cut: Bool = false,
 }
 
 pub fn Segment.begin(header: Header, cut: Frame?, edit survey: Survey) -> Segment {
@@ -173,6 +176,11 @@ pub fn Segment.add_line(edit self, text: [u8], edit survey: Survey, edit visits:
       @reach(change.frame)
       @count_frames(edit survey, edit visits)
       if @owns(change.frame) { apply(change, edit survey) }
+      if change.frame == @header.frame and survey.has_part(change.part) {
+        @has_change_at_start = true
+      }
+
+      if change.frame == @cut and survey.has_part(change.part) { @has_change_at_cut = true }
     }
     :end(frame) => {
       @reach(frame)

@@ -179,6 +179,8 @@ fn index_parts(pockets: [Pocket]) -> Map<Part, List<Size>> {
   index
 }
 
+pub fn Survey.has_part(self, part: Part) -> Bool { @sites_by_part.has(part) }
+
 // A contact is listed once for each pocket that has its part.
 pub fn Survey.held_contacts(self) -> List<Contact> { @sites.flat_map(site => site.contacts.list()) }
 
