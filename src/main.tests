@@ -840,6 +840,20 @@ test "restarts that repeat a change or keep a contact get no warning" with scena
   })
 }
 
+fn never_visited(kind: Str) -> Text { "no molecule of kind {kind} visited a pocket" }
+
+test "there's a warning for a kind that no visit is of" with scenarios {
+  with_tool(() => {
+    write_file("pockets", small_pocket)
+    expect run_on("start 0,5 BEN1 + 1,10 NA7 + 1,15 NA7 - 1,end 20,", "--only BEN --only NAA --csv")
+      == listed(["S1,BEN1,unfinished,5,,16,0,(direct),,"], [never_visited("NAA")])
+    expect run_on("start 0,3 NA7 + 7,5 BEN1 + 1,9 NA7 - 7,end 20,", "--only NA") == CommandResult {
+      stdout: "Frames 0 to 20\nOnly: NA\n\nPocket S1: no visits\n",
+      stderr: warning_lines([never_visited("NA")]),
+    }
+  })
+}
+
 // Runs the logs against the model's pockets.
 fn run_drawn(drawn: [Text], options: Str) -> CommandResult {
   write_file("pockets", model.pockets_file)
