@@ -628,9 +628,10 @@ test "a kind that matches nothing isn't an error" with scenarios {
     write_file("pockets", two_pockets)
     expect run_on(among_waters, "--only ATP") == CommandResult {
       stdout: "Frames 0 to 100\nOnly: ATP\n\nPocket S1: no visits\n\nPocket S2: no visits\n",
+      stderr: warning_lines([never_visited("ATP")]),
     }
 
-    expect run_on(among_waters, "--only ATP --csv") == listed([])
+    expect run_on(among_waters, "--only ATP --csv") == listed([], [never_visited("ATP")])
   })
 }
 
@@ -922,6 +923,7 @@ const choices: List<List<Text>> = [
   ["A12", "A", "A12"],
   ["AB", "A1"],
   ["A", "AB"],
+  ["B", "AB", "A2", "B"],
 ]
 
 test "such a run matches the model with --only too" (seed: u64) with scenarios {
@@ -930,13 +932,14 @@ test "such a run matches the model with --only too" (seed: u64) with scenarios {
   with_tool(() => {
     for only in choices {
       options = "--grace {grace} --only {only.join(" --only ")}"
+      stderr = warning_lines(model.kind_warnings(made.frames, grace, only) + made.warnings)
       expect run_drawn(made.logs, "--csv {options}") == CommandResult {
         stdout: listing.heading(grace) + model.expected_rows(made.frames, grace, only),
-        stderr: expected_warnings(made),
+        stderr,
       }
 
       outcome = run_drawn(made.logs, "--top 2 {options}")
-      expect outcome.exit_code == 0 and outcome.stderr == expected_warnings(made)
+      expect outcome.exit_code == 0 and outcome.stderr == stderr
       expect model_summary.without_layout(outcome.stdout)
         == model_summary.expected_lines(made, 2, grace, only)
     }

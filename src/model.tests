@@ -312,6 +312,18 @@ pub fn chosen_visits(frames: [Snapshot], grace: Int, only: [Text]) -> List<Visit
   all.filter(visit => kinds_of(visit.molecule).any(kind => only.has(kind)))
 }
 
+pub fn kind_warnings(frames: [Snapshot], grace: Int, only: [Text]) -> List<Text> {
+  seen = chosen_visits(frames, grace, only).flat_map(visit => kinds_of(visit.molecule))
+  var warnings = List<Text>()
+  for kind in only {
+    if not seen.has(kind) {
+      warnings.push_unique("no molecule of kind {kind} visited a pocket")
+    }
+  }
+
+  warnings
+}
+
 pub fn expected_rows(frames: [Snapshot], grace: Int = 0, only: [Text] = []) -> Text {
   chosen_visits(frames, grace, only).map(visit => visit.row(grace)).join("")
 }
