@@ -18,7 +18,7 @@ None.
 - Logs have the format that README.md defines, with a file for each restart.
 - A restart from before the previous restart is refused, since that looks the same as logs given in the wrong order. Leave out the log that was abandoned.
 - The run ends where its last log does. If that's before an earlier log's last complete frame, one warning names the log that got furthest, and that frame. A tie goes to the log that was given last. It comes after the other warnings, and a refused run doesn't print it.
-- The restarts' warnings are in the logs' order, and a log's slip comes after any warning that it replaces all of another. Then comes the warning of a cut last log. A refused run prints no warning.
+- Warnings about kinds come first, one for each, in the order first given. The restarts' follow in the logs' order, and a log's slip comes after any warning that it replaces all of another. Then comes the warning of a cut last log. A refused run prints no warning.
 - An earlier log that stops in its `end` line is taken at its word, with no warning, since the visits are the same either way.
 - Reaching any one inner contact begins a visit, unless one is going on.
 - A molecule that starts among the surrounding parts isn't visiting. If it goes in and leaves, that's a whole visit, whose route in begins with the parts that it held at the start.
@@ -39,7 +39,7 @@ None.
 - All the chosen molecules at a pocket share one set of statistics, whatever their kind.
 - `--only` chooses among the rows, and changes none. So a molecule that isn't chosen is still named as a chosen one's displacer, and a contradiction in its contacts is still refused.
 - A displacement belongs to the visit that ended. If that molecule isn't chosen, it isn't listed, even if the displacer is chosen.
-- A KIND is only refused if it's empty, or has a space or a tab. Any other is taken and printed as it's given, even one that no name in a log could match, such as one with a `#` or a line break.
+- A KIND is only refused if it's empty, or has a space or a tab. Any other is taken and printed as it's given, even one that no name in a log could match, such as one with a `#` or a line break. Only a warning escapes its control characters, so as to stay on one line.
 - A route lists parts and gates in the order of the pocket's definition. Routes that are equally common are in order of their names.
 - CSV rows are in order of the frame that the departure is dated to, then of the pockets, then of the molecules' names. Unfinished visits come last.
 - Means are rounded half up, to one decimal place.

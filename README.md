@@ -87,7 +87,8 @@ A molecule is of a kind if its name is KIND followed by nothing but digits, 0 to
 - The CSV has just the chosen molecules' rows, unchanged and in the same order. Each pocket's summary is made from those rows, and `--top` applies to what's left.
 - The other molecules are still followed, so a water can be named as the ligand's displacer. But a water that the ligand displaced isn't listed, since that was the water's visit.
 - The summary's opening lines end with one such as `Only: BEN NA`.
-- A pocket that no chosen molecule visited says `no visits`. A kind that matches nothing isn't an error, so check its spelling if they all say that.
+- A pocket that no chosen molecule visited says `no visits`.
+- A kind that no reported visit's molecule is of isn't an error, but there's a warning: `no molecule of kind NAA visited a pocket`. An unfinished visit counts, and one visit can count for several kinds. A kind that's spelled right gets it too if it never went in, and one that's mistyped as another kind that did gets none.
 - A KIND that's empty, or has a space or a tab in it, is a wrong command line.
 
 ## What's proved, and what's tested

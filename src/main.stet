@@ -56,32 +56,42 @@ fn report_text(
   text
 }
 
-fn warn(coverage: Coverage) {
-  for warning in coverage.warnings { Log.line("visits: warning: {system.unquoted_line(warning)}") }
+// `unseen` has the chosen kinds that no reported visit was of.
+fn warn(unseen: [Kind], coverage: Coverage) {
+  warnings = unseen.map(kind => "no molecule of kind {kind} visited a pocket") + coverage.warnings
+  for warning in warnings { Log.line("visits: warning: {system.unquoted_line(warning)}") }
 }
 
 fn print_summary(pockets: [Pocket], options: Options, chosen: Selection) {
   var summaries = Map.of(pockets, each => (each.name, Summary(options.top, options.grace)))
+  var unseen = copy chosen.kinds
   coverage = logs.read_run(pockets, options.logs, options.grace, visit => {
     claim Summary.add.calls.size == Int(selection.is_wanted(visit.molecule, chosen.kinds))
 
-    if chosen.chooses(visit.molecule) { summaries[visit.pocket].add(visit) }
+    if chosen.chooses(visit.molecule) {
+      summaries[visit.pocket].add(visit)
+      selection.cross_off(edit unseen, visit.molecule)
+    }
   })
 
   io.write_stdout(report_text(coverage, options.grace, chosen, summaries))
-  warn(coverage)
+  warn(unseen, coverage)
 }
 
 fn print_listing(pockets: [Pocket], options: Options, chosen: Selection) {
   io.with_stdout(add => {
     add(listing.heading(options.grace))
+    var unseen = copy chosen.kinds
     coverage = logs.read_run(pockets, options.logs, options.grace, visit => {
       claim listing.row.calls.size == Int(selection.is_wanted(visit.molecule, chosen.kinds))
 
-      if chosen.chooses(visit.molecule) { add(listing.row(visit, options.grace)) }
+      if chosen.chooses(visit.molecule) {
+        add(listing.row(visit, options.grace))
+        selection.cross_off(edit unseen, visit.molecule)
+      }
     })
 
-    warn(coverage)
+    warn(unseen, coverage)
   })
 }
 

@@ -742,7 +742,7 @@ test "a `start` is judged by the pockets' contacts at the end of its first frame
       ("start 10,11 A + 1,end 20,", true),
       ("start 10,end 10,", true),
       ("start 6,end 20,", true),
-      ("start 5,end 20,", false),  // Nothing was held in frame 4.
+      ("start 5,6 A + 1,end 20,", false),  // Nothing was held in frame 4.
       ("start 10,end 20,|resume 11,end 20,", true),
     ] {
       outcome = run_on("{first}|{restarts}", "--only A")
@@ -852,6 +852,33 @@ test "there's a warning for a kind that no visit is of" with scenarios {
       stdout: "Frames 0 to 20\nOnly: NA\n\nPocket S1: no visits\n",
       stderr: warning_lines([never_visited("NA")]),
     }
+  })
+}
+
+test "each such kind is named once, in the order first given and before the other warnings"
+    with scenarios {
+  format = each("", "--csv")
+  kinds = "--only Z --only NA1 --only K --only NA --only Z --only B"
+
+  // NA12 is of two of the kinds, and K's only visit is in a frame that's replaced.
+  logs = "start 0,1 NA12 + 1,15 K + 1,end 19,|start 10,end 20,"
+  with_tool(() => {
+    expect run_on(logs, "{kinds} {format}").stderr == warning_lines([
+      never_visited("Z"),
+      never_visited("K"),
+      never_visited("B"),
+      keeps_none("b", 9),
+    ])
+    expect run_on("{logs}end 21,", "{kinds} {format}").stderr
+      == refusal("b:3: this line comes after `end`").stderr
+  })
+}
+
+test "a kind's warning is one whole line, whatever the kind" with scenarios {
+  long = "K".repeat(5000)
+  with_tool(() => {
+    expect run_on("start 0,end 9,", "--only 'A\nB' --only {long}").stderr
+      == warning_lines([never_visited(`A\x0aB`), never_visited(long)])
   })
 }
 

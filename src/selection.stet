@@ -35,6 +35,11 @@ pub fn Selection.chooses(self, molecule: Str) -> Bool {
   @kinds.is_empty() or @kinds.any(kind => is_of_kind(molecule, kind))
 }
 
+// Removes each kind that the molecule is of. The others keep their order.
+pub fn cross_off(edit kinds: List<Kind>, molecule: Str) {
+  kinds.retain(kind => not is_of_kind(molecule, kind))
+}
+
 fn is_of_kind(molecule: Str, kind: Str) -> Bool {
   claim result == is_named_for(molecule.bytes, kind.bytes)
 
