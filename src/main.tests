@@ -882,6 +882,17 @@ test "a kind's warning is one whole line, whatever the kind" with scenarios {
   })
 }
 
+test "a gap after a crash is refused, with the reason" with scenarios {
+  with_tool(() => {
+    expect run_on("start 0,5 BEN1 + 1,|resume 50,end 200,")
+      == refusal("frames 5 to 49 are missing between a and b, and a has no `end` line")
+
+    // The user can say by hand how far the log is complete.
+    expect run_on("start 0,5 BEN1 + 1,end 49,|resume 50,end 200,", "--csv")
+      == listed(["P,BEN1,unfinished,5,,196,0,(direct),,"])
+  })
+}
+
 // Runs the logs against the model's pockets.
 fn run_drawn(drawn: [Text], options: Str) -> CommandResult {
   write_file("pockets", model.pockets_file)
