@@ -237,7 +237,7 @@ test "logs that don't join are refused" with scenarios {
     expect run_on("start 0,end 9,|start 11,end 20,")
       == refusal("frames 10 to 10 are missing between a and b")
     expect run_on("start 0,9 A + 1,|start 10,end 20,")
-      == refusal("frames 9 to 9 are missing between a and b")
+      == refusal("frames 9 to 9 are missing between a and b, and a has no `end` line")
     expect run_on("start 10,end 20,|start 0,end 9,") == refusal(
       "b begins at frame 0, before a does. Give the logs in the order that they were run"
     )
@@ -1081,6 +1081,29 @@ test "a missing frame is refused wherever it is" (seed: u64) with scenarios {
       restart = model.plain_log(frames, at + 1, frames.size, at % 2 == 0)
       expect run_drawn([model.plain_log(frames, 0, at), restart], "")
         == refusal("frames {missing} to {missing} are missing between log0 and log1")
+    }
+  })
+}
+
+test "a gap is put down to a crash just when the log before it has lost its `end`" (seed: u64)
+    with scenarios {
+  frames = short_run(seed).first_items(3)
+  log = model.plain_log(frames, 0, frames.size)
+  until = model.first_frame + frames.size
+  with_tool(() => {
+    for size in "start 100\n".size..=log.size {
+      written = log[..size]
+      outcome = run_drawn(["start 0\nend 99\n", written, "resume 200\nend 300\n"], "")
+      gap = "to 199 are missing between log1 and log2"
+      if written.contains("end {until - 1}") {
+        expect outcome == refusal("frames {until} {gap}")
+        continue
+      }
+
+      // The frame of its last whole line may be incomplete.
+      last_line = written.cut_last('\n').0.lines().last() else panic("it has a header")
+      frame = last_line.trim_prefix("start ").cut(' ').0
+      expect outcome == refusal("frames {frame} {gap}, and log1 has no `end` line")
     }
   })
 }
