@@ -19,7 +19,7 @@ None.
 - A restart from before the previous restart is refused, since that looks the same as logs given in the wrong order. Leave out the log that was abandoned.
 - The run ends where its last log does. If that's before an earlier log's last complete frame, one warning names the log that got furthest, and that frame. A tie goes to the log that was given last. It comes after the other warnings, and a refused run doesn't print it.
 - Warnings about kinds come first, one for each, in the order first given. The restarts' follow in the logs' order, and a log's slip comes after any warning that it replaces all of another. Then comes the warning of a cut last log. A refused run prints no warning.
-- An earlier log that stops in its `end` line is taken at its word, with no warning, since the visits are the same either way.
+- An earlier log that stops in its `end` line is taken at its word, with no warning, since the visits are the same either way. A gap after it isn't put down to a missing `end` line, unless what's left of that line doesn't fit the lines above it.
 - Reaching any one inner contact begins a visit, unless one is going on.
 - A molecule that starts among the surrounding parts isn't visiting. If it goes in and leaves, that's a whole visit, whose route in begins with the parts that it held at the start.
 - A molecule that holds nothing in the first frame isn't visiting either. If it goes straight in, that's a whole visit by the route `(direct)`, even if the run is still younger than the grace.

@@ -37,7 +37,8 @@ Frames are numbered one by one through the whole run, and lines are in order of 
 
 - A log that begins with `start` has to list, in its first frame, every contact that's held then. If a restart's log only has the changes since the frame before, begin it with `resume 80` instead.
 - A restart replaces all the earlier frames from its first one on. If frames are missing between two logs, they're refused.
-- A log with no `end` line is taken to have crashed. Its last frame may be only half written, so it's left out.
+- A log with no `end` line is taken to have crashed. Its last frame may be only half written, so it's left out. If that leaves frames missing before the next log, the refusal says that the log has no `end` line.
+- You can give a crashed log an `end` line by hand, for a frame that's known to be complete: the log has to have every change up to and in that frame. First remove any line that was cut short, and any of a later frame.
 - There's a warning unless the last log has an `end` line with a line ending, since `end 20` could be what's left of `end 200`.
 - The run ends where the last log does, even if an earlier one got further. That one's later frames are dropped, with any departures in them, and there's a warning: `the run ends at frame 419, but run1.log went on to frame 1000`.
 

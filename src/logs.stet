@@ -114,7 +114,7 @@ pub fn read_run(
     }
 
     part = read_log(edit log, restart.header.frame, edit run, report)
-    check_no_gap(log, restart, run.open_frame)
+    check_no_gap(log, part, restart)
     if slip_warning(log.name, part, previous) is some(warning) { warnings.push(warning) }
     replaced_frames += part.replaced_frames()
     if part.complete_until >= furthest.until {
@@ -178,11 +178,13 @@ fn check_order(log: Log, restart: Log) {
 }
 
 // Anything could have happened in a missing frame, so no visit can be followed across one.
-fn check_no_gap(log: Log, restart: Log, counted_until: Frame) {
+fn check_no_gap(log: Log, part: Segment, restart: Log) {
+  counted_until = part.counted_until()
   if counted_until == restart.header.frame { return }
+  reason = if part.has_ended { "" } else { ", and {log.name} has no `end` line" }
   fail BadInput {
     message: "frames {counted_until} to {restart.header.frame - 1} are missing "
-      + "between {log.name} and {restart.name}",
+      + "between {log.name} and {restart.name}{reason}",
   }
 }
 
