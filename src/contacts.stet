@@ -18,6 +18,12 @@ pub type Contacts {
     every part: Part { @parts(name).count_of(part) <= 1 }
   }
 
+  claim every name: Text {
+    every part: Part {
+      if @parts(name).has(part) { @pocket.roles.has(part) }
+    }
+  }
+
 // The parts that the molecule holds now, which may be in the middle of a frame.
 pub spec fn Contacts.parts(self, molecule: Str) -> [Part] { @held.get(molecule) else [] }
 
@@ -67,8 +73,17 @@ pub fn Contacts.has(self, contact: Contact) -> Bool {
 }
 
 pub fn Contacts.list(self) -> List<Contact> {
+  claim every contact: Contact {
+    result.has(contact) == @parts(contact.molecule).has(contact.part)
+  }
+
   var listed = List<Contact>()
   for molecule, parts in @held {
+    invariant every contact: Contact {
+      listed.has(contact)
+        == (not _rest.has(contact.molecule) and @parts(contact.molecule).has(contact.part))
+    }
+
     for part in parts { listed.push(Contact { molecule, part }) }
   }
 
@@ -76,6 +91,7 @@ pub fn Contacts.list(self) -> List<Contact> {
 }
 
 pub fn Contacts.add(edit self, molecule: Str, part: Part) {
+  proved require @pocket.roles.has(part)
   claim fails == (old self).parts(molecule).has(part)
   claim if succeeds { @has_changed(old self, molecule, part, true) }
   claim @is_in_same_frame(old self)

@@ -40,6 +40,16 @@ spec fn no_log_got_past(until: Frame) -> Bool {
   every read_log returned part { part.complete_until <= until }
 }
 
+spec fn was_read(finished: Finished) -> Bool {
+  any read_log(log) returned part { log.name == finished.name and identical(part, finished.part) }
+}
+
+spec fn has_every_slip(warnings: [Text]) -> Bool {
+  every slip_warning returned found {
+    if found is some(text) { warnings.has(text) }
+  }
+}
+
 fn open_log(file: cli.FileOrDash) -> Log {
   claim if succeeds {
     io.reader_or_stdin never failed and io.Reader.next never failed
@@ -97,6 +107,23 @@ pub fn read_run(
 
   claim before shortfall_warning(_, furthest) { was_reached(furthest) }
 
+  // Each log is checked for a slip once it's been read, against the log just before it.
+  claim if succeeds { slip_warning.calls.size == files.size }
+  claim before slip_warning(name, part, _) {
+    last read_log(log) returned read and log.name == name and identical(part, read)
+  }
+
+  claim before slip_warning(_, part, previous) {
+    if previous is some(earlier) {
+      was_read(earlier) and earlier.part.cut == part.header.frame
+    } else {
+      read_log.calls.size == 1
+    }
+  }
+
+  // No warning of a slip is lost.
+  claim if succeeds { has_every_slip(result.warnings) }
+
   var log = open_log(files[0]), run = Survey(pockets, log.header.frame, grace)
   var replaced_frames: i128 = 0, warnings = List<Text>()
   var furthest = Reach { name: log.name, until: run.first_frame }
@@ -106,6 +133,13 @@ pub fn read_run(
   for file in files[1..] {
     invariant no_log_got_past(furthest.until)
     invariant furthest.until <= run.open_frame or was_reached(furthest)
+    invariant if previous is some(earlier) {
+      was_read(earlier) and earlier.part.cut == log.header.frame
+    } else {
+      read_log never called
+    }
+
+    invariant has_every_slip(warnings)
 
     restart = open_log(file)
     check_order(log, restart)
@@ -142,9 +176,25 @@ pub fn read_run(
 
 // The logs can't show what was meant, so a restart that looks like a slip is still followed.
 fn slip_warning(name: Str, part: Segment, previous: Finished?) -> Text? {
+  // There's none for the first log, or if the log's first frame is incomplete or is replaced.
+  claim if previous is none
+      or part.complete_until <= part.header.frame
+      or part.cut == part.header.frame {
+    result is none
+  }
+
+  claim if previous is some(log) and part.counted_until() > part.header.frame {
+    (result is not none)
+      == if part.header.keeps_contacts {
+        log.part.has_change_at_cut and not part.has_change_at_start
+      } else {
+        part.has_lost_all_contacts
+      }
+  }
+
   earlier = try previous
   first = part.header.frame
-  if part.counted_until() == first { return none }
+  if part.counted_until() <= first { return none }
 
   if part.header.keeps_contacts {
     if part.has_change_at_start or not earlier.part.has_change_at_cut { return none }

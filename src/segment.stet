@@ -53,6 +53,18 @@ pub fn Segment.begin(header: Header, cut: Frame?, edit survey: Survey) -> Segmen
     }
   }
 
+  // A `start` remembers just the contacts of the frame before, unless the next log replaces it.
+  claim if succeeds {
+    result.header == header
+      and not (result.has_lost_all_contacts
+        or result.has_change_at_start
+        or result.has_change_at_cut)
+      and every contact: Contact {
+        result.broken.has(contact)
+          == (not header.keeps_contacts and cut != header.frame and (old survey).is_held(contact))
+      }
+  }
+
   if header.keeps_contacts and header.frame == survey.first_frame {
     fail Mistake { message: "there's no earlier frame to resume from" }
   }
@@ -87,6 +99,14 @@ pub fn read_header(text: [u8]) -> Header? {
     :header(header) if text.ends_with("\n") => header
     else => fail no_start
   }
+}
+
+// Says that the text is a whole line of that frame, for a part that's in a pocket.
+spec fn is_change_in(text: [u8], frame: Frame?, survey: Survey) -> Bool {
+  log_line.parse(text) returns :change(change)
+    and text.ends_with("\n")
+    and change.frame == frame
+    and survey.is_in_a_pocket(change.part)
 }
 
 // Takes a line that's below the header, with its line ending if it has one.
@@ -161,6 +181,24 @@ pub fn Segment.add_line(edit self, text: [u8], edit survey: Survey, edit visits:
   // The next log takes over with no change left over from this one.
   claim if @cut == survey.open_frame and (old survey).open_frame < survey.open_frame {
     survey.is_between_frames()
+  }
+
+  // Those contacts are compared with the first frame's, just as that frame is counted.
+  claim @header == old @header
+  claim if survey.open_frame == @header.frame {
+    @broken == old @broken and @has_lost_all_contacts == old @has_lost_all_contacts
+  } else if (old @broken).is_empty() {
+    @broken.is_empty() and @has_lost_all_contacts == old @has_lost_all_contacts
+  } else if (old survey).open_frame == @header.frame {
+    @broken.is_empty()
+      and @has_lost_all_contacts
+        == every contact in old @broken { not (old survey).is_held(contact) }
+  }
+
+  // Each whole line for a pocket's part in either log's first frame is noticed, and no other is.
+  claim if succeeds {
+    @has_change_at_start == (old @has_change_at_start or is_change_in(text, @header.frame, survey))
+      and @has_change_at_cut == (old @has_change_at_cut or is_change_in(text, @cut, survey))
   }
 
   if not text.ends_with("\n") and not @has_ended and not @is_valid_end(text) {

@@ -126,6 +126,7 @@ pub fn Site.new(defined: Pocket) -> Site {
 }
 
 pub fn Site.change_contact(edit self, molecule: Str, part: Part, is_formed: Bool) {
+  proved require @has_part(part)
   claim fails == ((old @contacts).parts(molecule).has(part) == is_formed)
   claim if succeeds {
     @contacts.has_changed(old @contacts, molecule, part, is_formed)

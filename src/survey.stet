@@ -93,6 +93,17 @@ pub spec fn Survey.has_changed(
   }
 }
 
+// Says that the molecule holds the part, at any pocket that has it.
+pub spec fn Survey.is_held(self, contact: Contact) -> Bool {
+  any site in @sites {
+    site.has_part(contact.part) and site.contacts.parts(contact.molecule).has(contact.part)
+  }
+}
+
+pub spec fn Survey.is_in_a_pocket(self, part: Part) -> Bool {
+  any site in @sites { site.has_part(part) }
+}
+
 // Says that the change forms a contact that's held, or breaks one that isn't.
 pub spec fn Survey.is_contradicted_by(self, molecule: Str, part: Part, is_formed: Bool) -> Bool {
   any site in @sites {
@@ -179,12 +190,22 @@ fn index_parts(pockets: [Pocket]) -> Map<Part, List<Size>> {
   index
 }
 
-pub fn Survey.has_part(self, part: Part) -> Bool { @sites_by_part.has(part) }
+pub fn Survey.has_part(self, part: Part) -> Bool {
+  claim result == @is_in_a_pocket(part)
+
+  @sites_by_part.get(part) is some(positions) and not positions.is_empty()
+}
 
 // A contact is listed once for each pocket that has its part.
-pub fn Survey.held_contacts(self) -> List<Contact> { @sites.flat_map(site => site.contacts.list()) }
+pub fn Survey.held_contacts(self) -> List<Contact> {
+  claim every contact: Contact { result.has(contact) == @is_held(contact) }
+
+  @sites.flat_map(site => site.contacts.list())
+}
 
 pub fn Survey.holds(self, contact: Contact) -> Bool {
+  claim result == @is_held(contact)
+
   positions = @sites_by_part.get(contact.part) else return false
   positions.any(position => @sites[position].contacts.has(contact))
 }
