@@ -67,6 +67,7 @@ fn print_summary(pockets: [Pocket], options: Options, chosen: Selection) {
   var unseen = copy chosen.kinds
   coverage = logs.read_run(pockets, options.logs, options.grace, visit => {
     claim Summary.add.calls.size == Int(selection.is_wanted(visit.molecule, chosen.kinds))
+    claim chosen.has_tallied(visit.molecule, old unseen, unseen)
 
     if chosen.chooses(visit.molecule) {
       summaries[visit.pocket].add(visit)
@@ -84,6 +85,7 @@ fn print_listing(pockets: [Pocket], options: Options, chosen: Selection) {
     var unseen = copy chosen.kinds
     coverage = logs.read_run(pockets, options.logs, options.grace, visit => {
       claim listing.row.calls.size == Int(selection.is_wanted(visit.molecule, chosen.kinds))
+      claim if succeeds { chosen.has_tallied(visit.molecule, old unseen, unseen) }
 
       if chosen.chooses(visit.molecule) {
         add(listing.row(visit, options.grace))

@@ -20,6 +20,14 @@ pub spec fn is_wanted(molecule: Str, kinds: [Kind]) -> Bool {
   kinds.is_empty() or any kind in kinds { is_named_for(molecule.bytes, kind.bytes) }
 }
 
+// Says that a visit has crossed off just its molecule's kinds, or none if that isn't chosen.
+pub spec fn Selection.has_tallied(self, molecule: Str, before: [Kind], after: [Kind]) -> Bool {
+  if not is_wanted(molecule, @kinds) { return after == before }
+  every kind: Kind {
+    after.has(kind) == (before.has(kind) and not is_named_for(molecule.bytes, kind.bytes))
+  }
+}
+
 pub fn Selection.new(kinds: [Kind]) -> Selection {
   // Dropping the repeats loses no molecule, and adds none.
   claim every molecule: Text {
