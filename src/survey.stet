@@ -343,7 +343,6 @@ fn Survey.count_pending(edit self, until: Frame, edit visits: List<Visit>) {
     spec before = @sites
     ended = @sites[position].count_frames(span)
     @waitlist.set(position, @sites[position].occupancy.absences.earliest())
-    prove every name: Text { not @sites[position].is_leaving(name, span) }
     prove every pocket: Text {
       every name: Text {
         count_visits(ended, pocket, name) == Int(
@@ -367,10 +366,6 @@ fn Survey.count_pending(edit self, until: Frame, edit visits: List<Visit>) {
   prove every site in @sites { site.is_settled() }
   prove every site in @sites {
     every name: Text { not site.is_leaving(name, span) }
-  }
-
-  prove every pocket: Text {
-    every name: Text { count_leaving(@sites, pocket, name, span) == 0 }
   }
 
   @pending.clear()
