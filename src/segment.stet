@@ -20,7 +20,7 @@ pub type Segment {
   // Its `end` line has a line ending, so the frame's number can't have lost any digits.
   pub readonly is_whole: Bool = false,
   // The contacts that its `start` broke. They're forgotten once its first frame has been counted.
-  broken: List<Contact> = [],
+  broken: Set<Contact> = Set(),
   // There were some, and that frame held none of them again.
   pub readonly has_lost_all_contacts: Bool = false,
   // It has a whole line for a pocket's part in its first frame, or in the next log's first frame.
@@ -183,7 +183,7 @@ pub fn Segment.add_line(edit self, text: [u8], edit survey: Survey, edit visits:
     survey.is_between_frames()
   }
 
-  // Those contacts are compared with the first frame's, just as that frame is counted.
+  // The contacts that its `start` broke are compared with its first frame's, as that's counted.
   claim @header == old @header
   claim if survey.open_frame == @header.frame {
     @broken == old @broken and @has_lost_all_contacts == old @has_lost_all_contacts
@@ -233,7 +233,7 @@ pub fn Segment.add_line(edit self, text: [u8], edit survey: Survey, edit visits:
 fn Segment.count_frames(edit self, edit survey: Survey, edit visits: List<Visit>) {
   if not @broken.is_empty() and @counted_until() > @header.frame {
     @has_lost_all_contacts = not @broken.any(contact => survey.holds(contact))
-    @broken = []
+    @broken = Set()
   }
 
   survey.advance_to(@counted_until(), edit visits)

@@ -196,11 +196,10 @@ pub fn Survey.has_part(self, part: Part) -> Bool {
   @sites_by_part.get(part) is some(positions) and not positions.is_empty()
 }
 
-// A contact is listed once for each pocket that has its part.
-pub fn Survey.held_contacts(self) -> List<Contact> {
+pub fn Survey.held_contacts(self) -> Set<Contact> {
   claim every contact: Contact { result.has(contact) == @is_held(contact) }
 
-  @sites.flat_map(site => site.contacts.list())
+  Set.of(@sites.flat_map(site => site.contacts.list()))
 }
 
 pub fn Survey.holds(self, contact: Contact) -> Bool {
