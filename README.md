@@ -106,7 +106,8 @@ These are proved for every input and every grace. A frame **counts** if it's com
 - **Restarts.** No frame counts twice or out of order, and the restart's copy is the one that counts. A run with frames missing between its logs fails. A log that begins with `resume` keeps the contacts of the frame before, and one that begins with `start` has just those that it lists.
 - **A restart by itself changes no visit.** If its first frame has the same contacts as the frame before, no visit begins there, and a visitor's absence keeps its date. A visit only ends there if that frame makes its absence too long, as it would with no restart.
 - **Shorter runs.** A run that's accepted ends at the last log's last complete frame, or just before that log if it has none. It gets a warning that it's shorter exactly when an earlier log got further. That's the last warning, and is about a log that got furthest.
-- **Chosen kinds.** A molecule is chosen exactly when no kind was given, or its name is one of the kinds followed by nothing but digits. A visit that's passed on to the report is taken once if its molecule is chosen, and otherwise never. The summary counts each visit that it takes in one row of stays.
+- **Restarts that look like slips.** A `start` or a `resume` gets its warning exactly when its rule under "Logs" says, and an accepted run passes each one on to be printed. But if several logs begin at one frame, it's only tested that a `resume` is compared with the one just before it.
+- **Chosen kinds.** A molecule is chosen exactly when no kind was given, or its name is one of the kinds followed by nothing but digits. A visit that's passed on to the report is taken once if its molecule is chosen, and otherwise never. The summary counts each visit that it takes in one row of stays. Each visit that's taken marks just its own molecule's kinds as seen, and no other visit marks any.
 
 The rest is only tested:
 - Opening each log that was named, in the order given, and handing each of its lines to the proved code.
@@ -116,9 +117,11 @@ The rest is only tested:
 - Routes, including their reach across absences and restarts, and whether a visit was inside from the start.
 - Working out a stay's length from its dates, the statistics, and the count of replaced frames.
 - The order of the rows, and which displacer or log is named in a tie.
-- The other warnings, and that a refused run has none.
+- That just the chosen kinds that weren't marked as seen get a warning.
+- The other warnings, the order that warnings come in, that none is given twice, and that a refused run has none.
+- The reason that's given for frames that are missing after a crash.
 - All the printing, including the warnings' wording and the `Only` line, and the exit code.
 
-Besides examples, the CSV, the summary and the warnings of random runs with restarts and crashes are compared with a plain model's, with no grace and with several, and with several choices of kinds. Short runs are also restarted at every frame, with and without a grace, are stopped at every frame, and have each frame left out and each change doubled in turn. Short logs are cut off at every byte, and the built program is run on six million lines, on ten thousand pockets, and with the longest grace and a quarter of a million absences open.
+Besides examples, the CSV, the summary and the warnings of random runs with restarts and crashes are compared with a plain model's, with no grace and with several, and with several choices of kinds. Short runs are also restarted at every frame, with and without a grace, are stopped at every frame, and have each frame left out and each change doubled in turn. At every frame they're also given a wrong `start`, new names and a `resume` that's one frame early, none of which may change the report in silence. Short logs are cut off at every byte, and the built program is run on six million lines, on ten thousand pockets, on restarts with half a million contacts, and with the longest grace and a quarter of a million absences open.
 
 It isn't proved that the program never panics. Indexes and sums that the compiler can't prove safe are checked as it runs.
