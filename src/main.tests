@@ -893,6 +893,120 @@ test "a gap after a crash is refused, with the reason" with scenarios {
   })
 }
 
+test "--top shortens the routes and the displacements" with scenarios {
+  log = "start 0,0 WAT1 + 189,3 BEN1 + 57,5 BEN1 + 190,6 BEN1 - 57,8 WAT1 - 189,10 WAT2 + 215,"
+    + "12 WAT2 + 189,13 WAT2 - 215,14 BEN1 - 190,14 BEN1 + 99,16 BEN1 - 99,20 WAT2 - 189,"
+    + "22 WAT3 + 57,24 WAT3 + 190,24 WAT3 - 57,end 30,"
+  with_tool(() => {
+    write_file("pockets", gated_trypsin)
+    expect run_on(log, "--top 1") == CommandResult {
+      stdout: """
+        Frames 0 to 30
+
+        Pocket S1: 4 visits, 3 departed, 1 unfinished
+
+          Stay, in frames        visits  shortest  median  mean  longest  rattles
+          whole visits                2         8     9.5   9.5       11        0
+          inside from the start       1         8     8.0   8.0        8        0
+          unfinished                  1         7     7.0   7.0        7        0
+
+          Route in        visits
+          57                   2
+          2 other routes       2
+
+          Route out      visits
+          (direct)            2
+          1 other route       1
+
+          Displacement         frame
+          BEN1 displaced WAT1      8
+          and 1 more
+
+          Unfinished  began  frames so far
+          WAT3           24              7
+
+        """,
+    }
+  })
+}
+
+test "a restart can come from standard input" with scenarios {
+  restart = "start 0\n7 BEN1 + 190\n12 BEN1 - 190\nend 30\n"
+  with_tool(() => {
+    write_file("pockets", gated_trypsin)
+    write_file("a", "start 0\n5 BEN1 + 189\nend 20\n")
+    expect run_command("pockets a - --csv", input: restart) == listed(
+      ["S1,BEN1,departed,7,12,5,0,(direct),(direct),"],
+      ["standard input replaces all of a, as it begins at the same frame"],
+    )
+  })
+}
+
+test "ties go by the pockets' order, and then by the molecules' names" with scenarios {
+  log = "start 0,1 WAT9 + 5,1 WAT10 + 5,4 NA2 + -3,4 NA1 + -3,6 WAT9 - 5,6 WAT10 - 5,end 9,"
+  with_tool(() => {
+    write_file("pockets", "pocket S2\n  inner 5\npocket S1\n  inner 5 -3\n")
+    expect run_on(log, "--csv") == listed([
+      "S2,WAT10,departed,1,6,5,0,(direct),(direct),",
+      "S2,WAT9,departed,1,6,5,0,(direct),(direct),",
+      "S1,WAT10,departed,1,6,5,0,(direct),(direct),NA1",
+      "S1,WAT9,departed,1,6,5,0,(direct),(direct),NA1",
+      "S1,NA1,unfinished,4,,6,0,(direct),,",
+      "S1,NA2,unfinished,4,,6,0,(direct),,",
+    ])
+  })
+}
+
+test "a contradiction in a frame that's replaced isn't refused" with scenarios {
+  logs = "start 0,5 BEN1 + 189,15 BEN1 + 189,end 19,|resume 10,12 BEN1 - 189,end 20"
+  with_tool(() => {
+    write_file("pockets", gated_trypsin)
+    expect run_on(logs, "--csv") == listed(
+      ["S1,BEN1,departed,5,12,7,0,(direct),(direct),"],
+      ["b stops in its `end` line, so the run may have gone on past frame 20"],
+    )
+  })
+}
+
+test "--only CO chooses CO21 too, though that may be a CO2" with scenarios {
+  log = "start 0,2 CO7 + 189,5 CO7 - 189,8 CO21 + 190,12 CO21 - 190,14 COA1 + 190,end 20,"
+  with_tool(() => {
+    write_file("pockets", gated_trypsin)
+    expect run_on(log, "--only CO --csv") == listed([
+      "S1,CO7,departed,2,5,3,0,(direct),(direct),", "S1,CO21,departed,8,12,4,0,(direct),(direct),",
+    ])
+  })
+}
+
+test "a line after `end` is refused even with no line ending, unless it's blank or a comment"
+    with scenarios {
+  log = "start 0,5 BEN1 + 189,end 20,"
+  with_tool(() => {
+    write_file("pockets", gated_trypsin)
+    expect run_on("{log}21 BEN1 - 189") == refusal("a:4: this line comes after `end`")
+    for rest in [" ", "# done"] { expect run_on("{log}{rest}") == run_on(log) }
+  })
+}
+
+test "a part has to be a whole number, even if it's in no pocket" with scenarios {
+  with_tool(() => {
+    write_file("pockets", gated_trypsin)
+    expect run_on("start 0,5 BEN1 + 189,6 BEN1 + 184A,end 20,")
+      == refusal("a:3: a part has to be a whole number")
+  })
+}
+
+test "a gate's name has to begin with an ASCII letter, and have no other punctuation than - or _"
+    with scenarios {
+  with_tool(() => {
+    for name in ["2a", "Ω-loop", "loopΩ", "F/G"] {
+      write_file("pockets", "pocket S1\n  inner 189 190\n  gate {name} 215 216\n")
+      expect run_on("start 0,5 BEN1 + 189,end 20,")
+        == refusal("pockets:3: a gate's name is a letter and then letters, digits, - or _")
+    }
+  })
+}
+
 // Runs the logs against the model's pockets.
 fn run_drawn(drawn: [Text], options: Str) -> CommandResult {
   write_file("pockets", model.pockets_file)
