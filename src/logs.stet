@@ -6,7 +6,7 @@ import system
 import ./log_line { Header }
 import ./occupancy { Visit }
 import ./pocket { Pocket }
-import ./segment { Segment }
+import ./segment { Mistake, Segment, read_header }
 import ./survey { Survey }
 import ./track { Frame, Grace }
 
@@ -24,24 +24,26 @@ pub data Coverage { first: Frame, until: Frame, replaced_frames: i128, warnings:
 unique type Log { name: Text, reader: io.Reader, lines: streams.LineReader, header: Header }
 
 // A log that has been read to its end.
-data Finished { name: Text, part: Segment }
+data Finished { name: Text, segment: Segment }
 
 // How far a log got, with `until` just past its last complete frame.
 data Reach { name: Text, until: Frame }
 
 // Says that a log of that name has been read, and got just that far.
 spec fn was_reached(reach: Reach) -> Bool {
-  any read_log(log) returned part {
-    log.name == reach.name and part.complete_until == reach.until
+  any read_log(log) returned segment {
+    log.name == reach.name and segment.complete_until == reach.until
   }
 }
 
 spec fn no_log_got_past(until: Frame) -> Bool {
-  every read_log returned part { part.complete_until <= until }
+  every read_log returned segment { segment.complete_until <= until }
 }
 
 spec fn was_read(finished: Finished) -> Bool {
-  any read_log(log) returned part { log.name == finished.name and identical(part, finished.part) }
+  any read_log(log) returned segment {
+    log.name == finished.name and identical(segment, finished.segment)
+  }
 }
 
 spec fn has_every_slip(warnings: [Text]) -> Bool {
@@ -58,9 +60,7 @@ fn open_log(file: cli.FileOrDash) -> Log {
   name = if file.file() is none { "standard input" } else { file.text() }
   var reader = io.reader_or_stdin(file.path()), lines = streams.LineReader.new(system.no_limit)
   while next_line(edit lines, edit reader) {
-    found = segment.read_header(lines.line_with_ending()) catch e {
-      fail mistake_at(name, lines, e)
-    }
+    found = read_header(lines.line_with_ending()) catch e { fail mistake_at(name, lines, e) }
 
     if found is some(header) { return Log { name, reader, lines, header } }
   }
@@ -87,8 +87,8 @@ pub fn read_run(
   // Every log is read, and the run ends where the last one does.
   claim if succeeds {
     read_log.calls.size == files.size
-      and last read_log returned part
-      and result.until == part.complete_until
+      and last read_log returned segment
+      and result.until == segment.complete_until
   }
 
   // If any log completed a frame after the run's last, the last warning says how far they got.
@@ -109,13 +109,13 @@ pub fn read_run(
 
   // Each log is checked for a slip once it's been read, against the log just before it.
   claim if succeeds { slip_warning.calls.size == files.size }
-  claim before slip_warning(name, part, _) {
-    last read_log(log) returned read and log.name == name and identical(part, read)
+  claim before slip_warning(name, segment, _) {
+    last read_log(log) returned read and log.name == name and identical(segment, read)
   }
 
-  claim before slip_warning(_, part, previous) {
+  claim before slip_warning(_, segment, previous) {
     if previous is some(earlier) {
-      was_read(earlier) and earlier.part.cut == part.header.frame
+      was_read(earlier) and earlier.segment.next_start == segment.header.frame
     } else {
       read_log.calls.size == 1
     }
@@ -134,7 +134,7 @@ pub fn read_run(
     invariant no_log_got_past(furthest.until)
     invariant furthest.until <= run.open_frame or was_reached(furthest)
     invariant if previous is some(earlier) {
-      was_read(earlier) and earlier.part.cut == log.header.frame
+      was_read(earlier) and earlier.segment.next_start == log.header.frame
     } else {
       read_log never called
     }
@@ -147,23 +147,23 @@ pub fn read_run(
       warnings.push("{restart.name} replaces all of {log.name}, as it begins at the same frame")
     }
 
-    part = read_log(edit log, restart.header.frame, edit run, report)
-    check_no_gap(log, part, restart)
-    if slip_warning(log.name, part, previous) is some(warning) { warnings.push(warning) }
-    replaced_frames += part.replaced_frames()
-    if part.complete_until >= furthest.until {
-      furthest = Reach { name: log.name, until: part.complete_until }
+    segment = read_log(edit log, restart.header.frame, edit run, report)
+    check_no_gap(log, segment, restart)
+    if slip_warning(log.name, segment, previous) is some(warning) { warnings.push(warning) }
+    replaced_frames += segment.replaced_frames()
+    if segment.complete_until >= furthest.until {
+      furthest = Reach { name: log.name, until: segment.complete_until }
     }
 
-    previous = Finished { name: log.name, part }
+    previous = Finished { name: log.name, segment }
     log = restart
   }
 
-  last_part = read_log(edit log, none, edit run, report)
-  prove last_part.complete_until == run.open_frame
+  last_segment = read_log(edit log, none, edit run, report)
+  prove last_segment.complete_until == run.open_frame
   prove no_log_got_past(max(furthest.until, run.open_frame))
-  if slip_warning(log.name, last_part, previous) is some(warning) { warnings.push(warning) }
-  if not last_part.is_whole { warnings.push(cut_short_warning(log.name, last_part)) }
+  if slip_warning(log.name, last_segment, previous) is some(warning) { warnings.push(warning) }
+  if end_line_warning(log.name, last_segment) is some(warning) { warnings.push(warning) }
   if run.open_frame < furthest.until { warnings.push(shortfall_warning(run.open_frame, furthest)) }
 
   if run.open_frame == run.first_frame {
@@ -175,43 +175,44 @@ pub fn read_run(
 }
 
 // The logs can't show what was meant, so a restart that looks like a slip is still followed.
-fn slip_warning(name: Str, part: Segment, previous: Finished?) -> Text? {
+fn slip_warning(name: Str, segment: Segment, previous: Finished?) -> Text? {
   // There's none for the first log, or if the log's first frame is incomplete or is replaced.
   claim if previous is none
-      or part.complete_until <= part.header.frame
-      or part.cut == part.header.frame {
+      or segment.complete_until <= segment.header.frame
+      or segment.next_start == segment.header.frame {
     result is none
   }
 
-  claim if previous is some(log) and part.counted_until() > part.header.frame {
+  claim if previous is some(log) and segment.counted_until() > segment.header.frame {
     (result is not none)
-      == if part.header.keeps_contacts {
-        log.part.has_change_at_cut and not part.has_change_at_start
+      == if segment.header.keeps_contacts {
+        log.segment.has_change_at_next_start and not segment.has_change_at_start
       } else {
-        part.has_lost_all_contacts
+        segment.has_lost_all_contacts
       }
   }
 
   earlier = try previous
-  first = part.header.frame
-  if part.counted_until() <= first { return none }
+  first = segment.header.frame
+  if segment.counted_until() <= first { return none }
 
-  if part.header.keeps_contacts {
-    if part.has_change_at_start or not earlier.part.has_change_at_cut { return none }
+  if segment.header.keeps_contacts {
+    if segment.has_change_at_start or not earlier.segment.has_change_at_next_start { return none }
     "{name} has no change in frame {first}, though {earlier.name} has, so check its `resume` line"
   } else {
-    if not part.has_lost_all_contacts { return none }
+    if not segment.has_lost_all_contacts { return none }
     "{name} keeps none of frame {first - 1}'s contacts, "
       + "so check its names and whether it should begin with `resume`"
   }
 }
 
-fn cut_short_warning(name: Str, part: Segment) -> Text {
-  until = part.complete_until
-  if part.has_ended {
-    "{name} stops in its `end` line, so the run may have gone on past frame {until - 1}"
-  } else {
-    "{name} has no `end` line, so frame {until} may be incomplete and is left out"
+fn end_line_warning(name: Str, segment: Segment) -> Text? {
+  until = segment.complete_until
+  match segment.end_line {
+    :missing => "{name} has no `end` line, so frame {until} may be incomplete and is left out"
+    :cut_short =>
+      "{name} stops in its `end` line, so the run may have gone on past frame {until - 1}"
+    :whole => none
   }
 }
 
@@ -228,10 +229,10 @@ fn check_order(log: Log, restart: Log) {
 }
 
 // Anything could have happened in a missing frame, so no visit can be followed across one.
-fn check_no_gap(log: Log, part: Segment, restart: Log) {
-  counted_until = part.counted_until()
+fn check_no_gap(log: Log, segment: Segment, restart: Log) {
+  counted_until = segment.counted_until()
   if counted_until == restart.header.frame { return }
-  reason = if part.has_ended { "" } else { ", and {log.name} has no `end` line" }
+  reason = if segment.end_line is :missing { ", and {log.name} has no `end` line" } else { "" }
   fail BadInput {
     message: "frames {counted_until} to {restart.header.frame - 1} are missing "
       + "between {log.name} and {restart.name}{reason}",
@@ -240,27 +241,27 @@ fn check_no_gap(log: Log, part: Segment, restart: Log) {
 
 fn read_log(
   edit log: Log,
-  cut: Frame?,
+  next_start: Frame?,
   edit run: Survey,
   report: fn(Visit) fails io.Error,
 ) -> Segment {
   proved require log.header.frame == run.open_frame
-    and log.header.frame <= (cut else log.header.frame)
+    and log.header.frame <= (next_start else log.header.frame)
   proved require run.is_between_frames()
   claim if succeeds { Segment.begin never failed and Segment.add_line never failed }
   claim if succeeds {
     io.Reader.next never failed and last next_line returned false
   }
 
-  claim if succeeds and cut == run.open_frame { run.is_between_frames() }
+  claim if succeeds and next_start == run.open_frame { run.is_between_frames() }
 
-  var part = Segment.begin(log.header, cut, edit run) catch e {
+  var segment = Segment.begin(log.header, next_start, edit run) catch e {
     fail mistake_at(log.name, log.lines, e)
   }
 
   var visits = List<Visit>()
   while next_line(edit log.lines, edit log.reader) {
-    part.add_line(log.lines.line_with_ending(), edit run, edit visits) catch e {
+    segment.add_line(log.lines.line_with_ending(), edit run, edit visits) catch e {
       fail mistake_at(log.name, log.lines, e)
     }
 
@@ -268,9 +269,9 @@ fn read_log(
     visits.clear()
   }
 
-  part
+  segment
 }
 
-fn mistake_at(name: Str, lines: streams.LineReader, mistake: segment.Mistake) -> BadInput {
+fn mistake_at(name: Str, lines: streams.LineReader, mistake: Mistake) -> BadInput {
   BadInput { message: "{name}:{lines.number}: {mistake.message}" }
 }

@@ -19,12 +19,14 @@ pub spec fn lists_what_is_held(listed: [Contact], survey: Survey) -> Bool {
 // end in it.
 pub fn restart_in_place(
   header: Header,
-  cut: Frame?,
+  next_start: Frame?,
   listed: [Contact],
   edit survey: Survey,
 ) -> List<Visit> {
   proved require header.frame == survey.open_frame and survey.is_between_frames()
-  proved require if cut is some(next) { header.frame < next }  // The frame isn't replaced in turn.
+
+  // The frame isn't replaced in turn.
+  proved require if next_start is some(next) { header.frame < next }
   proved require if header.keeps_contacts {
     listed.is_empty()
   } else {
@@ -57,7 +59,7 @@ pub fn restart_in_place(
 
   claim if succeeds and survey.grace == 0 { result.is_empty() }
 
-  _ = Segment.begin(header, cut, edit survey)
+  _ = Segment.begin(header, next_start, edit survey)
   for done, formed in listed {
     invariant survey.is_in_same_frame(old survey)
     invariant if header.keeps_contacts {

@@ -9,35 +9,36 @@ import ./track { Frame }
 
 pub data Mistake { message: Text }
 
+pub type EndLine =
+  | missing
+  | cut_short  // It has no line ending, so the frame's number may have lost digits.
+  | whole
+
 pub type Segment {
   pub readonly header: Header,
   // Where the next log begins. Its frames replace this one's from there on.
-  pub readonly cut: Frame?,
+  pub readonly next_start: Frame?,
   // The log has all of the frames before this one. A frame is only known to be complete once a
   // later line follows it, since a crash can stop the log between two changes in one frame.
   pub readonly complete_until: Frame,
-  pub readonly has_ended: Bool = false,
-  // Its `end` line has a line ending, so the frame's number can't have lost any digits.
-  pub readonly is_whole: Bool = false,
+  pub readonly end_line: EndLine = :missing,
   // The contacts that its `start` broke. They're forgotten once its first frame has been counted.
   broken: Set<Contact> = Set(),
   // There were some, and that frame held none of them again.
   pub readonly has_lost_all_contacts: Bool = false,
   // It has a whole line for a pocket's part in its first frame, or in the next log's first frame.
   pub readonly has_change_at_start: Bool = false,
-  pub readonly has_change_at_cut: Bool = false,
+  pub readonly has_change_at_next_start: Bool = false,
 }
 
-pub fn Segment.begin(header: Header, cut: Frame?, edit survey: Survey) -> Segment {
-  require header.frame == survey.open_frame
-
+pub fn Segment.begin(header: Header, next_start: Frame?, edit survey: Survey) -> Segment {
   // No frame is missing since the log before, and the logs are in order.
-  proved require header.frame == survey.open_frame and header.frame <= (cut else header.frame)
+  proved require header.frame == survey.open_frame
+    and header.frame <= (next_start else header.frame)
   claim if succeeds {
     result.complete_until == header.frame
-      and result.cut == cut
-      and not result.has_ended
-      and not result.is_whole
+      and result.next_start == next_start
+      and result.end_line is :missing
   }
 
   // It takes over the contacts of the frame before, with none from a frame that it replaces.
@@ -45,7 +46,7 @@ pub fn Segment.begin(header: Header, cut: Frame?, edit survey: Survey) -> Segmen
 
   // A header leaves every visit as it is. After `start`, the contacts have to be listed again.
   claim survey.is_in_same_frame(old survey)
-  claim if header.keeps_contacts or cut == header.frame {
+  claim if header.keeps_contacts or next_start == header.frame {
     identical(survey, old survey)
   } else {
     every site in survey.sites {
@@ -58,10 +59,12 @@ pub fn Segment.begin(header: Header, cut: Frame?, edit survey: Survey) -> Segmen
     result.header == header
       and not (result.has_lost_all_contacts
         or result.has_change_at_start
-        or result.has_change_at_cut)
+        or result.has_change_at_next_start)
       and every contact: Contact {
         result.broken.has(contact)
-          == (not header.keeps_contacts and cut != header.frame and (old survey).is_held(contact))
+          == (not header.keeps_contacts
+            and next_start != header.frame
+            and (old survey).is_held(contact))
       }
   }
 
@@ -69,21 +72,25 @@ pub fn Segment.begin(header: Header, cut: Frame?, edit survey: Survey) -> Segmen
     fail Mistake { message: "there's no earlier frame to resume from" }
   }
 
-  var part = Segment { header, cut, complete_until: header.frame }
+  var segment = Segment { header, next_start, complete_until: header.frame }
 
   // The contacts that the log lists again form in the same frame, so their visits carry on.
-  if not header.keeps_contacts and part.owns(header.frame) {
-    part.broken = survey.held_contacts()
+  if not header.keeps_contacts and segment.owns(header.frame) {
+    segment.broken = survey.held_contacts()
     survey.break_all_contacts()
   }
 
-  part
+  segment
 }
 
-fn Segment.owns(self, frame: Frame) -> Bool { @cut is none or @cut is some(cut) and frame < cut }
+fn Segment.owns(self, frame: Frame) -> Bool {
+  @next_start is none or @next_start is some(next) and frame < next
+}
 
 // The log's frames that count are the ones before this.
-pub fn Segment.counted_until(self) -> Frame { min(@complete_until, @cut else @complete_until) }
+pub fn Segment.counted_until(self) -> Frame {
+  min(@complete_until, @next_start else @complete_until)
+}
 
 pub fn Segment.replaced_frames(self) -> Int { @complete_until - @counted_until() }
 
@@ -114,23 +121,24 @@ pub fn Segment.add_line(edit self, text: [u8], edit survey: Survey, edit visits:
   // The survey has counted all the frames that it may, so a change lands in its own frame.
   proved require survey.open_frame == @counted_until()
   claim if succeeds {
-    survey.open_frame == min(@complete_until, @cut else @complete_until)
+    survey.open_frame == min(@complete_until, @next_start else @complete_until)
   }
 
   // Only two things show that a frame is complete: a whole line of a later frame, and `end`.
   claim identical(self, old self)
     or log_line.parse(text) returns line and match line {
-      :change(change) => text.ends_with("\n") and @complete_until == change.frame and not @has_ended
-      :end(frame) => @complete_until == frame + 1 and @has_ended
+      :change(change) =>
+        text.ends_with("\n") and @complete_until == change.frame and @end_line is :missing
+      :end(frame) => @complete_until == frame + 1 and @end_line is not :missing
       else => false
     }
 
-  claim @complete_until >= old @complete_until and @cut == old @cut
+  claim @complete_until >= old @complete_until and @next_start == old @next_start
 
   // A whole change is refused just when it's out of order, or contradicts a frame that counts.
   claim if log_line.parse(text) returns :change(change) and text.ends_with("\n") {
-    is_late = old @has_ended or change.frame < old @complete_until
-    is_replaced = @cut is some(cut) and change.frame >= cut
+    is_late = (old @end_line) is not :missing or change.frame < old @complete_until
+    is_replaced = @next_start is some(next) and change.frame >= next
     contradicts = (old survey).is_contradicted_by(change.molecule, change.part, change.is_formed)
     fails == (is_late or (contradicts and not is_replaced))
   }
@@ -139,7 +147,7 @@ pub fn Segment.add_line(edit self, text: [u8], edit survey: Survey, edit visits:
   claim if log_line.parse(text) returns :change(change) and text.ends_with("\n") {
     if succeeds {
       @complete_until == change.frame
-        and if @cut is some(cut) and change.frame >= cut {
+        and if @next_start is some(next) and change.frame >= next {
           survey.holds_the_same(old survey)
         } else {
           survey.has_changed(old survey, change.molecule, change.part, change.is_formed)
@@ -152,12 +160,12 @@ pub fn Segment.add_line(edit self, text: [u8], edit survey: Survey, edit visits:
   // An `end` that fits the lines above it is taken, with or without its line ending.
   claim if log_line.parse(text) returns :end(frame)
       and frame >= old @complete_until
-      and not old @has_ended {
-    succeeds and @has_ended
+      and (old @end_line) is :missing {
+    succeeds and @end_line is not :missing
   }
 
   // But only with its line ending does it show that nothing more was cut off.
-  claim if @is_whole and not old @is_whole {
+  claim if @end_line is :whole and (old @end_line) is not :whole {
     text.ends_with("\n") and log_line.parse(text) returns :end(_)
   }
 
@@ -171,15 +179,17 @@ pub fn Segment.add_line(edit self, text: [u8], edit survey: Survey, edit visits:
 
   // No frame is counted that the next log replaces, or that this one may not have in full.
   claim survey.open_frame <= max((old survey).open_frame, @complete_until)
-  claim if @cut is some(cut) { survey.open_frame <= max((old survey).open_frame, cut) }
+  claim if @next_start is some(next) { survey.open_frame <= max((old survey).open_frame, next) }
 
   // Once the next log's first frame is reached, this one's lines have no effect.
-  claim if @cut is some(cut) and old @complete_until >= cut and (old survey).open_frame >= cut {
+  claim if @next_start is some(next)
+      and old @complete_until >= next
+      and (old survey).open_frame >= next {
     identical(survey, old survey) and visits == old visits
   }
 
   // The next log takes over with no change left over from this one.
-  claim if @cut == survey.open_frame and (old survey).open_frame < survey.open_frame {
+  claim if @next_start == survey.open_frame and (old survey).open_frame < survey.open_frame {
     survey.is_between_frames()
   }
 
@@ -198,15 +208,19 @@ pub fn Segment.add_line(edit self, text: [u8], edit survey: Survey, edit visits:
   // Each whole line for a pocket's part in either log's first frame is noticed, and no other is.
   claim if succeeds {
     @has_change_at_start == (old @has_change_at_start or is_change_in(text, @header.frame, survey))
-      and @has_change_at_cut == (old @has_change_at_cut or is_change_in(text, @cut, survey))
+      and @has_change_at_next_start
+        == (old @has_change_at_next_start or is_change_in(text, @next_start, survey))
   }
 
-  if not text.ends_with("\n") and not @has_ended and not @is_valid_end(text) {
+  if not text.ends_with("\n") and @end_line is :missing and not @is_valid_end(text) {
     return  // A crash cut this line short, so it may say anything.
   }
 
   line = log_line.parse(text) catch e { fail Mistake { message: e.message } }
-  if @has_ended and line is not :blank { fail Mistake { message: "this line comes after `end`" } }
+  if @end_line is not :missing and line is not :blank {
+    fail Mistake { message: "this line comes after `end`" }
+  }
+
   match line {
     :blank => {}
     :header(_) => fail Mistake { message: "each restart needs a log of its own" }
@@ -218,13 +232,14 @@ pub fn Segment.add_line(edit self, text: [u8], edit survey: Survey, edit visits:
         @has_change_at_start = true
       }
 
-      if change.frame == @cut and survey.has_part(change.part) { @has_change_at_cut = true }
+      if change.frame == @next_start and survey.has_part(change.part) {
+        @has_change_at_next_start = true
+      }
     }
     :end(frame) => {
       @reach(frame)
       @complete_until = frame + 1
-      @has_ended = true
-      @is_whole = text.ends_with("\n")
+      @end_line = if text.ends_with("\n") { :whole } else { :cut_short }
       @count_frames(edit survey, edit visits)
     }
   }
