@@ -3,6 +3,7 @@ import cli
 import io
 import streams
 import system
+import ./coverage { Coverage }
 import ./log_line { Header }
 import ./occupancy { Visit }
 import ./pocket { Pocket }
@@ -17,39 +18,13 @@ pub type Files = List<cli.FileOrDash>
   where it.size > 0, "has to name at least one log",
     it.count(file => file.file() is none) <= 1, "can only name standard input once"
 
-// What the logs covered, with `until` just past the last frame.
-pub data Coverage { first: Frame, until: Frame, replaced_frames: i128, warnings: List<Text> }
-
 // A log that has been read as far as its header.
 unique type Log { name: Text, reader: io.Reader, lines: streams.LineReader, header: Header }
 
-// A log that has been read to its end.
-data Finished { name: Text, segment: Segment }
-
-// How far a log got, with `until` just past its last complete frame.
-data Reach { name: Text, until: Frame }
-
-// Says that a log of that name has been read, and got just that far.
-spec fn was_reached(reach: Reach) -> Bool {
-  any read_log(log) returned segment {
-    log.name == reach.name and segment.complete_until == reach.until
-  }
-}
-
-spec fn no_log_got_past(until: Frame) -> Bool {
-  every read_log returned segment { segment.complete_until <= until }
-}
-
-spec fn was_read(finished: Finished) -> Bool {
-  any read_log(log) returned segment {
-    log.name == finished.name and identical(segment, finished.segment)
-  }
-}
-
-spec fn has_every_slip(warnings: [Text]) -> Bool {
-  every slip_warning returned found {
-    if found is some(text) { warnings.has(text) }
-  }
+// Says that the segments are just those of the logs that have been read, in order.
+spec fn were_read(segments: [Segment]) -> Bool {
+  segments.size == read_log.calls.size
+    and every at, segment in segments { identical(read_log.calls[at].result, some(segment)) }
 }
 
 fn open_log(file: cli.FileOrDash) -> Log {
@@ -84,158 +59,62 @@ pub fn read_run(
   claim if succeeds { Segment.begin never failed and Segment.add_line never failed }
   claim if succeeds { open_log never failed and io.Reader.next never failed }
 
-  // Every log is read, and the run ends where the last one does.
+  // Every log is read, and what the run covered is worked out from them all.
+  claim before Coverage.new(segments) { segments.size == files.size and were_read(segments) }
   claim if succeeds {
-    read_log.calls.size == files.size
-      and last read_log returned segment
-      and result.until == segment.complete_until
+    last Coverage.new returned covered and identical(result, covered)
   }
 
-  // If any log completed a frame after the run's last, the last warning says how far they got.
-  claim if succeeds {
-    no_log_got_past(result.until) or any shortfall_warning(_, furthest) returned text {
-      no_log_got_past(furthest.until) and result.warnings.last() == text
-    }
+  // The unfinished visits are those of the last log's last complete frame.
+  claim before Survey.unfinished(run) {
+    last read_log returned segment and run.open_frame == segment.complete_until
   }
-
-  // It's no false alarm: the log that it names did get that far, and the run didn't.
-  claim if succeeds {
-    every shortfall_warning(until, furthest) returned _ {
-      until == result.until and until < furthest.until
-    }
-  }
-
-  claim before shortfall_warning(_, furthest) { was_reached(furthest) }
-
-  // Each log is checked for a slip once it's been read, against the log just before it.
-  claim if succeeds { slip_warning.calls.size == files.size }
-  claim before slip_warning(name, segment, _) {
-    last read_log(log) returned read and log.name == name and identical(segment, read)
-  }
-
-  claim before slip_warning(_, segment, previous) {
-    if previous is some(earlier) {
-      was_read(earlier) and earlier.segment.next_start == segment.header.frame
-    } else {
-      read_log.calls.size == 1
-    }
-  }
-
-  // No warning of a slip is lost.
-  claim if succeeds { has_every_slip(result.warnings) }
 
   var log = open_log(files[0]), run = Survey(pockets, log.header.frame, grace)
-  var replaced_frames: i128 = 0, warnings = List<Text>()
-  var furthest = Reach { name: log.name, until: run.first_frame }
-  var previous: Finished? = none
+  var segments = List<Segment>()
+  loop {
+    invariant segments.size < files.size and were_read(segments) and coverage.are_joined(segments)
+    invariant if segments.size > 0 { segments[segments.size - 1].next_start == log.header.frame }
+    invariant log.header.frame == run.open_frame and run.is_between_frames()
 
-  // A log can't be read until the next one's header has said which of its frames count.
-  for file in files[1..] {
-    invariant no_log_got_past(furthest.until)
-    invariant furthest.until <= run.open_frame or was_reached(furthest)
-    invariant if previous is some(earlier) {
-      was_read(earlier) and earlier.segment.next_start == log.header.frame
-    } else {
-      read_log never called
-    }
-
-    invariant has_every_slip(warnings)
-
-    restart = open_log(file)
-    check_order(log, restart)
-    if restart.header.frame == log.header.frame {
-      warnings.push("{restart.name} replaces all of {log.name}, as it begins at the same frame")
-    }
-
-    segment = read_log(edit log, restart.header.frame, edit run, report)
-    check_no_gap(log, segment, restart)
-    if slip_warning(log.name, segment, previous) is some(warning) { warnings.push(warning) }
-    replaced_frames += segment.replaced_frames()
-    if segment.complete_until >= furthest.until {
-      furthest = Reach { name: log.name, until: segment.complete_until }
-    }
-
-    previous = Finished { name: log.name, segment }
-    log = restart
+    // A log can't be read until the next one's header has said which of its frames count.
+    restart = open_restart(files.get(segments.size + 1), after: log)
+    segment = read_log(edit log, restart?.header.frame, edit run, report)
+    check_no_gap(segment, restart)
+    segments.push(segment)
+    log = restart else break
   }
-
-  last_segment = read_log(edit log, none, edit run, report)
-  prove last_segment.complete_until == run.open_frame
-  prove no_log_got_past(max(furthest.until, run.open_frame))
-  if slip_warning(log.name, last_segment, previous) is some(warning) { warnings.push(warning) }
-  if end_line_warning(log.name, last_segment) is some(warning) { warnings.push(warning) }
-  if run.open_frame < furthest.until { warnings.push(shortfall_warning(run.open_frame, furthest)) }
 
   if run.open_frame == run.first_frame {
     fail BadInput { message: "the run has no complete frame" }
   }
 
   for visit in run.unfinished() { report(visit) }
-  Coverage { first: run.first_frame, until: run.open_frame, replaced_frames, warnings }
+  Coverage(segments)
 }
 
-// The logs can't show what was meant, so a restart that looks like a slip is still followed.
-fn slip_warning(name: Str, segment: Segment, previous: Finished?) -> Text? {
-  // There's none for the first log, or if the log's first frame is incomplete or is replaced.
-  claim if previous is none
-      or segment.complete_until <= segment.header.frame
-      or segment.next_start == segment.header.frame {
-    result is none
-  }
+// Returns none if there's no file, since `after` is the last log.
+fn open_restart(file: cli.FileOrDash?, after: Log) -> Log? {
+  claim if succeeds { (result is none) == (file is none) }
+  claim if succeeds and result is some(restart) { restart.header.frame >= after.header.frame }
 
-  claim if previous is some(log) and segment.counted_until() > segment.header.frame {
-    (result is not none)
-      == if segment.header.keeps_contacts {
-        log.segment.has_change_at_next_start and not segment.has_change_at_start
-      } else {
-        segment.has_lost_all_contacts
-      }
-  }
-
-  earlier = try previous
-  first = segment.header.frame
-  if segment.counted_until() <= first { return none }
-
-  if segment.header.keeps_contacts {
-    if segment.has_change_at_start or not earlier.segment.has_change_at_next_start { return none }
-    "{name} has no change in frame {first}, though {earlier.name} has, so check its `resume` line"
-  } else {
-    if not segment.has_lost_all_contacts { return none }
-    "{name} keeps none of frame {first - 1}'s contacts, "
-      + "so check its names and whether it should begin with `resume`"
-  }
-}
-
-fn end_line_warning(name: Str, segment: Segment) -> Text? {
-  until = segment.complete_until
-  match segment.end_line {
-    :missing => "{name} has no `end` line, so frame {until} may be incomplete and is left out"
-    :cut_short =>
-      "{name} stops in its `end` line, so the run may have gone on past frame {until - 1}"
-    :whole => none
-  }
-}
-
-fn shortfall_warning(until: Frame, furthest: Reach) -> Text {
-  "the run ends at frame {until - 1}, but {furthest.name} went on to frame {furthest.until - 1}"
-}
-
-fn check_order(log: Log, restart: Log) {
-  if restart.header.frame >= log.header.frame { return }
+  restart = open_log(try file)
+  if restart.header.frame >= after.header.frame { return restart }
   fail BadInput {
-    message: "{restart.name} begins at frame {restart.header.frame}, before {log.name} does. "
+    message: "{restart.name} begins at frame {restart.header.frame}, before {after.name} does. "
       + "Give the logs in the order that they were run",
   }
 }
 
 // Anything could have happened in a missing frame, so no visit can be followed across one.
-fn check_no_gap(log: Log, segment: Segment, restart: Log) {
-  counted_until = segment.counted_until()
-  if counted_until == restart.header.frame { return }
-  reason = if segment.end_line is :missing { ", and {log.name} has no `end` line" } else { "" }
+fn check_no_gap(earlier: Segment, restart: Log?) {
+  next = restart else return
+  counted_until = earlier.counted_until()
+  if counted_until == next.header.frame { return }
+  reason = if earlier.end_line is :missing { ", and {earlier.name} has no `end` line" } else { "" }
   fail BadInput {
-    message: "frames {counted_until} to {restart.header.frame - 1} are missing "
-      + "between {log.name} and {restart.name}{reason}",
+    message: "frames {counted_until} to {next.header.frame - 1} are missing "
+      + "between {earlier.name} and {next.name}{reason}",
   }
 }
 
@@ -253,9 +132,16 @@ fn read_log(
     io.Reader.next never failed and last next_line returned false
   }
 
+  claim if succeeds {
+    result.name == log.name
+      and result.header == log.header
+      and result.next_start == next_start
+      and run.open_frame == result.counted_until()
+  }
+
   claim if succeeds and next_start == run.open_frame { run.is_between_frames() }
 
-  var segment = Segment.begin(log.header, next_start, edit run) catch e {
+  var segment = Segment.begin(log.name, log.header, next_start, edit run) catch e {
     fail mistake_at(log.name, log.lines, e)
   }
 

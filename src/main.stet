@@ -1,9 +1,10 @@
 import cli
 import io
 import system
+import ./coverage { Coverage }
 import ./definitions
 import ./listing
-import ./logs { BadInput, Coverage }
+import ./logs { BadInput }
 import ./pocket { Pocket }
 import ./selection { Kind, Selection }
 import ./summary { Summary, Top }

@@ -59,7 +59,7 @@ pub fn restart_in_place(
 
   claim if succeeds and survey.grace == 0 { result.is_empty() }
 
-  _ = Segment.begin(header, next_start, edit survey)
+  _ = Segment.begin("restart", header, next_start, edit survey)
   for done, formed in listed {
     invariant survey.is_in_same_frame(old survey)
     invariant if header.keeps_contacts {

@@ -14,7 +14,9 @@ pub type EndLine =
   | cut_short  // It has no line ending, so the frame's number may have lost digits.
   | whole
 
+// What one log has shown so far, or once it's been read, all that it showed.
 pub type Segment {
+  pub readonly name: Text,
   pub readonly header: Header,
   // Where the next log begins. Its frames replace this one's from there on.
   pub readonly next_start: Frame?,
@@ -31,12 +33,18 @@ pub type Segment {
   pub readonly has_change_at_next_start: Bool = false,
 }
 
-pub fn Segment.begin(header: Header, next_start: Frame?, edit survey: Survey) -> Segment {
+pub fn Segment.begin(
+  name: Str,
+  header: Header,
+  next_start: Frame?,
+  edit survey: Survey,
+) -> Segment {
   // No frame is missing since the log before, and the logs are in order.
   proved require header.frame == survey.open_frame
     and header.frame <= (next_start else header.frame)
   claim if succeeds {
-    result.complete_until == header.frame
+    result.name == name
+      and result.complete_until == header.frame
       and result.next_start == next_start
       and result.end_line is :missing
   }
@@ -50,7 +58,7 @@ pub fn Segment.begin(header: Header, next_start: Frame?, edit survey: Survey) ->
     identical(survey, old survey)
   } else {
     every site in survey.sites {
-      every name: Text { site.contacts.parts(name) == [] }
+      every molecule: Text { site.contacts.parts(molecule) == [] }
     }
   }
 
@@ -72,7 +80,7 @@ pub fn Segment.begin(header: Header, next_start: Frame?, edit survey: Survey) ->
     fail Mistake { message: "there's no earlier frame to resume from" }
   }
 
-  var segment = Segment { header, next_start, complete_until: header.frame }
+  var segment = Segment { name, header, next_start, complete_until: header.frame }
 
   // The contacts that the log lists again form in the same frame, so their visits carry on.
   if not header.keeps_contacts and segment.owns(header.frame) {
@@ -194,7 +202,7 @@ pub fn Segment.add_line(edit self, text: [u8], edit survey: Survey, edit visits:
   }
 
   // The contacts that its `start` broke are compared with its first frame's, as that's counted.
-  claim @header == old @header
+  claim @name == old @name and @header == old @header
   claim if survey.open_frame == @header.frame {
     @broken == old @broken and @has_lost_all_contacts == old @has_lost_all_contacts
   } else if (old @broken).is_empty() {
