@@ -1,5 +1,6 @@
 // Works out what a run's logs covered, and what to warn of, once they've all been read.
 import ./segment { Segment }
+import ./slips
 import ./track { Frame }
 
 // `until` is just past the run's last frame.
@@ -56,7 +57,7 @@ pub fn Coverage.new(segments: [Segment]) -> Coverage {
 
 spec fn has_every_slip(segments: [Segment], warnings: [Text]) -> Bool {
   every at in 1..segments.size {
-    if slip_warning(segments[at - 1], segments[at]) is some(text) { warnings.has(text) }
+    if slips.warning(segments[at - 1], segments[at]) is some(text) { warnings.has(text) }
   }
 }
 
@@ -69,41 +70,10 @@ fn restart_warnings(segments: [Segment]) -> List<Text> {
       warnings.push("{restart.name} replaces all of {earlier.name}, as it begins at the same frame")
     }
 
-    if slip_warning(earlier, restart) is some(warning) { warnings.push(warning) }
+    if slips.warning(earlier, restart) is some(warning) { warnings.push(warning) }
   }
 
   warnings
-}
-
-// The logs can't show what was meant, so a restart that looks like a slip is still followed.
-fn slip_warning(earlier: Segment, restart: Segment) -> Text? {
-  // There's none if the restart's first frame is incomplete or is replaced.
-  claim if restart.complete_until <= restart.header.frame
-      or restart.next_start == restart.header.frame {
-    result is none
-  }
-
-  claim if restart.counted_until() > restart.header.frame {
-    (result is not none)
-      == if restart.header.keeps_contacts {
-        earlier.has_change_at_next_start and not restart.has_change_at_start
-      } else {
-        restart.has_lost_all_contacts
-      }
-  }
-
-  first = restart.header.frame
-  if restart.counted_until() <= first { return none }
-
-  if restart.header.keeps_contacts {
-    if restart.has_change_at_start or not earlier.has_change_at_next_start { return none }
-    "{restart.name} has no change in frame {first}, though {earlier.name} has, "
-      + "so check its `resume` line"
-  } else {
-    if not restart.has_lost_all_contacts { return none }
-    "{restart.name} keeps none of frame {first - 1}'s contacts, "
-      + "so check its names and whether it should begin with `resume`"
-  }
 }
 
 fn end_line_warning(final: Segment) -> Text? {

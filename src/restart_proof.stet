@@ -1,6 +1,7 @@
 // Proves that a restart by itself changes no visit. Nothing here is ever run.
 part of segment
 
+import ./contacts { Contact }
 import ./pocket { Part }
 import ./track { Span }
 

@@ -1,9 +1,9 @@
 // Reads one log, a line at a time, and feeds the frames that are known to be complete to a survey.
 part restart_proof
 
-import ./contacts { Contact }
 import ./log_line { Change, Header }
 import ./occupancy { Visit }
+import ./slips { Clues }
 import ./survey { Survey }
 import ./track { Frame }
 
@@ -24,13 +24,7 @@ pub type Segment {
   // later line follows it, since a crash can stop the log between two changes in one frame.
   pub readonly complete_until: Frame,
   pub readonly end_line: EndLine = :missing,
-  // The contacts that its `start` broke. They're forgotten once its first frame has been counted.
-  broken: Set<Contact> = Set(),
-  // There were some, and that frame held none of them again.
-  pub readonly has_lost_all_contacts: Bool = false,
-  // It has a whole line for a pocket's part in its first frame, or in the next log's first frame.
-  pub readonly has_change_at_start: Bool = false,
-  pub readonly has_change_at_next_start: Bool = false,
+  pub readonly clues: Clues,
 }
 
 pub fn Segment.begin(
@@ -44,6 +38,7 @@ pub fn Segment.begin(
     and header.frame <= (next_start else header.frame)
   claim if succeeds {
     result.name == name
+      and result.header == header
       and result.complete_until == header.frame
       and result.next_start == next_start
       and result.end_line is :missing
@@ -64,27 +59,24 @@ pub fn Segment.begin(
 
   // A `start` remembers just the contacts of the frame before, unless the next log replaces it.
   claim if succeeds {
-    result.header == header
-      and not (result.has_lost_all_contacts
-        or result.has_change_at_start
-        or result.has_change_at_next_start)
-      and every contact: Contact {
-        result.broken.has(contact)
-          == (not header.keeps_contacts
-            and next_start != header.frame
-            and (old survey).is_held(contact))
-      }
+    result.clues.is_new(not header.keeps_contacts and next_start != header.frame, old survey)
   }
 
   if header.keeps_contacts and header.frame == survey.first_frame {
     fail Mistake { message: "there's no earlier frame to resume from" }
   }
 
-  var segment = Segment { name, header, next_start, complete_until: header.frame }
+  var segment = Segment {
+    name,
+    header,
+    next_start,
+    complete_until: header.frame,
+    clues: Clues(Set()),
+  }
 
   // The contacts that the log lists again form in the same frame, so their visits carry on.
   if not header.keeps_contacts and segment.owns(header.frame) {
-    segment.broken = survey.held_contacts()
+    segment.clues = Clues(survey.held_contacts())
     survey.break_all_contacts()
   }
 
@@ -142,6 +134,7 @@ pub fn Segment.add_line(edit self, text: [u8], edit survey: Survey, edit visits:
     }
 
   claim @complete_until >= old @complete_until and @next_start == old @next_start
+  claim @name == old @name and @header == old @header
 
   // A whole change is refused just when it's out of order, or contradicts a frame that counts.
   claim if log_line.parse(text) returns :change(change) and text.ends_with("\n") {
@@ -202,22 +195,19 @@ pub fn Segment.add_line(edit self, text: [u8], edit survey: Survey, edit visits:
   }
 
   // The contacts that its `start` broke are compared with its first frame's, as that's counted.
-  claim @name == old @name and @header == old @header
-  claim if survey.open_frame == @header.frame {
-    @broken == old @broken and @has_lost_all_contacts == old @has_lost_all_contacts
-  } else if (old @broken).is_empty() {
-    @broken.is_empty() and @has_lost_all_contacts == old @has_lost_all_contacts
-  } else if (old survey).open_frame == @header.frame {
-    @broken.is_empty()
-      and @has_lost_all_contacts
-        == every contact in old @broken { not (old survey).is_held(contact) }
-  }
+  claim @clues.has_judged(
+    old @clues,
+    is_due: (old survey).open_frame == @header.frame and survey.open_frame > @header.frame,
+    first_frame: old survey,
+  )
 
   // Each whole line for a pocket's part in either log's first frame is noticed, and no other is.
   claim if succeeds {
-    @has_change_at_start == (old @has_change_at_start or is_change_in(text, @header.frame, survey))
-      and @has_change_at_next_start
-        == (old @has_change_at_next_start or is_change_in(text, @next_start, survey))
+    @clues.has_noticed(
+      old @clues,
+      at_start: is_change_in(text, @header.frame, survey),
+      at_next_start: is_change_in(text, @next_start, survey),
+    )
   }
 
   if not text.ends_with("\n") and @end_line is :missing and not @is_valid_end(text) {
@@ -234,32 +224,27 @@ pub fn Segment.add_line(edit self, text: [u8], edit survey: Survey, edit visits:
     :header(_) => fail Mistake { message: "each restart needs a log of its own" }
     :change(change) => {
       @reach(change.frame)
-      @count_frames(edit survey, edit visits)
+      @judge_start_if_due(survey)
+      survey.advance_to(@counted_until(), edit visits)
       if @owns(change.frame) { apply(change, edit survey) }
-      if change.frame == @header.frame and survey.has_part(change.part) {
-        @has_change_at_start = true
-      }
-
-      if change.frame == @next_start and survey.has_part(change.part) {
-        @has_change_at_next_start = true
-      }
+      @clues.notice(change, @header.frame, @next_start, survey)
     }
     :end(frame) => {
       @reach(frame)
       @complete_until = frame + 1
       @end_line = if text.ends_with("\n") { :whole } else { :cut_short }
-      @count_frames(edit survey, edit visits)
+      @judge_start_if_due(survey)
+      survey.advance_to(@counted_until(), edit visits)
     }
   }
 }
 
-fn Segment.count_frames(edit self, edit survey: Survey, edit visits: List<Visit>) {
-  if not @broken.is_empty() and @counted_until() > @header.frame {
-    @has_lost_all_contacts = not @broken.any(contact => survey.holds(contact))
-    @broken = Set()
+// The survey only has the contacts of the log's first frame until that's counted, so they're judged
+// just before it is.
+fn Segment.judge_start_if_due(edit self, survey: Survey) {
+  if survey.open_frame == @header.frame and @counted_until() > @header.frame {
+    @clues.judge_first_frame(survey)
   }
-
-  survey.advance_to(@counted_until(), edit visits)
 }
 
 fn Segment.is_valid_end(self, text: [u8]) -> Bool {
