@@ -5,21 +5,26 @@ import ./model_summary
 
 const one_pocket = "pocket P\ninner 1 2\nsurrounding 7 8\n"
 
-fn with_tool(scene: fn()) {
-  scenarios.run(main, autostart: false, files: [("pockets", one_pocket)], scene)
+// Runs the scene on a machine whose file `pockets` has those definitions.
+fn with_tool(pockets: Str, scene: fn()) {
+  scenarios.run(main, autostart: false, files: [("pockets", pockets)], scene)
 }
 
-// Writes the logs to the files a, b and so on. A comma stands for the end of a line, and a bar for
-// the end of a log.
-fn run_on(texts: Str, options: Str = "") -> CommandResult {
+// Writes the logs to the files a, b and so on, and runs the program on them.
+fn run_logs(texts: [Text], options: Str = "") -> CommandResult {
   var command = "pockets {options}"
-  for position, log in texts.split('|').list() {
-    name = ["a", "b", "c"][position]
-    write_file(name, log.replace(",", "\n"))
+  for position, log in texts {
+    name = model.log_names[position]
+    write_file(name, log)
     command.add(" {name}")
   }
 
   run_command(command)
+}
+
+// Takes the logs in short, with a comma for the end of a line, and a bar for the end of a log.
+fn run_on(texts: Str, options: Str = "") -> CommandResult {
+  run_logs(texts.split('|').map(log => log.replace(",", "\n")), options)
 }
 
 fn pockets_report(texts: Str) -> Text {
@@ -34,7 +39,7 @@ fn refusal(message: Str) -> CommandResult {
 
 test "a visit with a rattle, from standard input" with scenarios {
   log = "start 0\n2 A + 7\n3 A + 1\n4 A - 1\n5 A + 2\n5 A - 7\n7 A + 8\n7 A - 2\n9 A - 8\nend 20\n"
-  with_tool(() => {
+  with_tool(one_pocket, () => {
     expect run_command("pockets -", input: log) == CommandResult {
       stdout: """
         Frames 0 to 20
@@ -69,7 +74,7 @@ test "--csv lists every visit" with scenarios {
 
     """
 
-  with_tool(() => {
+  with_tool(one_pocket, () => {
     expect run_command("pockets - --csv", input: log) == CommandResult {
       stdout: """
         pocket,molecule,status,began,left,frames,rattles,route_in,route_out,displaced_by
@@ -86,7 +91,7 @@ test "--csv lists every visit" with scenarios {
 const example: [(Str, [u8])] = embed "../examples/"
 
 test "the README's example" with scenarios {
-  with_tool(() => {
+  with_tool(one_pocket, () => {
     for (name, contents) in example { write_file(name, contents) }
     expect run_command("pockets.txt run1.log run2.log --csv") == CommandResult {
       stdout: """
@@ -101,8 +106,7 @@ test "the README's example" with scenarios {
 }
 
 test "each pocket has its own part of the summary, in the order of the definitions" with scenarios {
-  with_tool(() => {
-    write_file("pockets", "pocket Z\ninner 1\npocket P\ninner 2\n")
+  with_tool("pocket Z\ninner 1\npocket P\ninner 2\n", () => {
     report = pockets_report("start 0,1 A + 2,3 A - 2,end 5,")
     expect report.starts_with(
       "Pocket Z: no visits\n\nPocket P: 1 visit, 1 departed, 0 unfinished\n"
@@ -114,14 +118,14 @@ test "ten displacements are listed, unless --top says otherwise" with scenarios 
   // In each frame, a new molecule takes the place of the one before.
   swaps = List.filled_by(12, at => "{at + 1} M{at} - 1,{at + 1} M{at + 1} + 1,").join("")
   log = "start 0,0 M0 + 1,{swaps}end 20,"
-  with_tool(() => {
+  with_tool(one_pocket, () => {
     expect run_on(log).stdout.contains("M10 displaced M9     10\n  and 2 more\n")
     expect run_on(log, "--top 11").stdout.contains("M11 displaced M10     11\n  and 1 more\n")
   })
 }
 
 test "a crash in the middle of a frame or a line isn't a departure" with scenarios {
-  with_tool(() => {
+  with_tool(one_pocket, () => {
     // The whole frame would have been "15 A - 1" and "15 A + 2".
     for rest in ["", "1", "15 A +", "16 A + 7", "end 1", "\0\0"] {
       outcome = run_on("start 0,1 A + 1,15 A - 1,{rest}")
@@ -135,7 +139,7 @@ test "a crash in the middle of a frame or a line isn't a departure" with scenari
 }
 
 test "there's a warning if the `end` line may have lost digits" with scenarios {
-  with_tool(() => {
+  with_tool(one_pocket, () => {
     // The whole line would have been "end 200".
     outcome = run_on("start 0,5 A + 1,end 20")
     expect outcome.exit_code == 0
@@ -146,20 +150,20 @@ test "there's a warning if the `end` line may have lost digits" with scenarios {
 }
 
 test "a departure in the last frame of a whole log counts" with scenarios {
-  with_tool(() => {
+  with_tool(one_pocket, () => {
     expect run_on("start 0,1 A + 1,15 A - 1,end 15,").stdout.contains("1 departed, 0 unfinished")
   })
 }
 
 test "a byte-order mark, comments and CR LF are accepted" with scenarios {
-  with_tool(() => {
+  with_tool(one_pocket, () => {
     expect run_on("\u{feff}# run 1\r,\r,start 0\r,1 A + 1\r,end 5\r,# done")
       == run_on("start 0,1 A + 1,end 5,")
   })
 }
 
 test "a damaged log is refused" with scenarios {
-  with_tool(() => {
+  with_tool(one_pocket, () => {
     no_start = refusal("a:1: a log has to begin with a whole line `start FRAME` or `resume FRAME`")
     expect run_on("") == refusal("a: the log is empty")
     expect run_on("1 A + 1,") == no_start
@@ -178,7 +182,7 @@ test "a damaged log is refused" with scenarios {
 }
 
 test "a log that shrinks while it's read isn't taken to have crashed" with scenarios {
-  with_tool(() => {
+  with_tool(one_pocket, () => {
     // The first log has been opened, and waits until the restart's header has come.
     write_file("a", "start 0\n1 A + 1\n20 A - 1\n{"# padding\n".repeat(10_000)}end 30\n")
     command = scenarios.start_command("pockets a -")
@@ -193,7 +197,7 @@ test "a log that shrinks while it's read isn't taken to have crashed" with scena
 }
 
 test "a visit carries on across a restart" with scenarios {
-  with_tool(() => {
+  with_tool(one_pocket, () => {
     whole = pockets_report("start 0,2 A + 1,30 A - 1,end 40,")
     for texts in [
       "start 0,2 A + 1,end 19,|start 20,20 A + 1,30 A - 1,end 40,",
@@ -208,7 +212,7 @@ test "a visit carries on across a restart" with scenarios {
 }
 
 test "repeated frames count once, and the restart's copy is the one that counts" with scenarios {
-  with_tool(() => {
+  with_tool(one_pocket, () => {
     repeated = "start 0,12 A + 1,14 A - 1,end 19,|start 10,12 A + 1,14 A - 1,end 40,"
     expect pockets_report(repeated) == pockets_report("start 0,12 A + 1,14 A - 1,end 40,")
     expect run_on(repeated).stdout
@@ -219,21 +223,21 @@ test "repeated frames count once, and the restart's copy is the one that counts"
 }
 
 test "the frames that several restarts replaced are added up" with scenarios {
-  with_tool(() => {
+  with_tool(one_pocket, () => {
     outcome = run_on("start 0,end 19,|start 10,end 29,|resume 27,end 40,")
     expect outcome.stdout.starts_with("Frames 0 to 40\nFrames that restarts replaced: 13\n")
   })
 }
 
 test "a contact that a restart doesn't list has broken" with scenarios {
-  with_tool(() => {
+  with_tool(one_pocket, () => {
     expect pockets_report("start 0,2 A + 1,end 19,|start 10,end 40,")
       == pockets_report("start 0,2 A + 1,10 A - 1,end 40,")
   })
 }
 
 test "logs that don't join are refused" with scenarios {
-  with_tool(() => {
+  with_tool(one_pocket, () => {
     expect run_on("start 0,end 9,|start 11,end 20,")
       == refusal("frames 10 to 10 are missing between a and b")
     expect run_on("start 0,9 A + 1,|start 10,end 20,")
@@ -248,7 +252,7 @@ test "logs that don't join are refused" with scenarios {
 }
 
 test "there's a warning if a whole log is replaced" with scenarios {
-  with_tool(() => {
+  with_tool(one_pocket, () => {
     expect run_on("start 0,end 9,|start 0,end 20,").stderr
       == "visits: warning: b replaces all of a, as it begins at the same frame\n"
   })
@@ -256,7 +260,7 @@ test "there's a warning if a whole log is replaced" with scenarios {
 
 test "the summary and --csv both give every warning" with scenarios {
   options = each("", "--csv")
-  with_tool(() => {
+  with_tool(one_pocket, () => {
     outcome = run_on("start 0,end 9,|start 0,1 A + 1,15 A - 1,", options)
     expect outcome.exit_code == 0
     expect outcome.stderr == """
@@ -272,17 +276,18 @@ const trypsin = "pocket S1\n  inner 189 190\n  surrounding 57 99\n"
 // The ligand leaves in frame 500.
 const long_run = "start 0,3 BEN1 + 57,5 BEN1 + 189,6 BEN1 - 57,500 BEN1 - 189,end 1000,"
 
-// What --csv gives for a run that's accepted.
-fn listed(rows: [Str], warnings: [Str] = []) -> CommandResult {
+// What --csv gives for a run that's accepted. With a grace, it has a column of absences.
+fn listed(rows: [Str], warnings: [Text] = [], has_grace: Bool = false) -> CommandResult {
+  heading = "pocket,molecule,status,began,left,frames,rattles,route_in,route_out,displaced_by"
+    + if has_grace { ",absences\n" } else { "\n" }
   CommandResult {
-    stdout: listing.heading(0) + rows.map(row => "{row}\n").join(""),
-    stderr: warnings.map(warning => "visits: warning: {warning}\n").join(""),
+    stdout: heading + rows.map(row => "{row}\n").join(""),
+    stderr: warning_lines(warnings),
   }
 }
 
 test "there's a warning if a restart crashes before it has caught up" with scenarios {
-  with_tool(() => {
-    write_file("pockets", trypsin)
+  with_tool(trypsin, () => {
     expect run_on("{long_run}|resume 400,410 BEN1 + 99,420 BEN1 - 99,") == CommandResult {
       stdout: """
         Frames 0 to 419
@@ -310,8 +315,7 @@ test "there's a warning if a restart crashes before it has caught up" with scena
 }
 
 test "there's a warning if a restart ends before it has caught up" with scenarios {
-  with_tool(() => {
-    write_file("pockets", trypsin)
+  with_tool(trypsin, () => {
     expect run_on("{long_run}|start 10,10 BEN1 + 189,end 12,", "--csv") == listed(
       ["S1,BEN1,unfinished,5,,8,0,57,,"],
       ["the run ends at frame 12, but a went on to frame 1000"],
@@ -322,8 +326,7 @@ test "there's a warning if a restart ends before it has caught up" with scenario
 test "a restart needn't catch up with a half-written frame" with scenarios {
   crashed = "start 0,5 BEN1 + 189,50 BEN1 - 189,60 WAT2 + 190,"
   row = "S1,BEN1,departed,5,45,40,0,(direct),(direct),"
-  with_tool(() => {
-    write_file("pockets", trypsin)
+  with_tool(trypsin, () => {
     expect run_on("{crashed}|resume 40,45 BEN1 - 189,end 58,", "--csv")
       == listed([row], ["the run ends at frame 58, but a went on to frame 59"])
     expect run_on("{crashed}|resume 40,45 BEN1 - 189,end 59,", "--csv") == listed([row])
@@ -332,8 +335,7 @@ test "a restart needn't catch up with a half-written frame" with scenarios {
 
 test "the run has to catch up with every earlier log, but only in the end" with scenarios {
   begun = "{long_run}|resume 480,490 WAT2 + 99,end 520,|resume 510,550 WAT2 + 190,"
-  with_tool(() => {
-    write_file("pockets", trypsin)
+  with_tool(trypsin, () => {
     expect run_on("{begun}end 600,", "--csv") == listed(
       ["S1,BEN1,unfinished,5,,596,0,57,,", "S1,WAT2,unfinished,550,,51,0,99,,"],
       ["the run ends at frame 600, but a went on to frame 1000"],
@@ -345,8 +347,7 @@ test "the run has to catch up with every earlier log, but only in the end" with 
 }
 
 test "the log that got furthest is named, and a tie goes to the one given last" with scenarios {
-  with_tool(() => {
-    write_file("pockets", trypsin)
+  with_tool(trypsin, () => {
     for (ending, furthest) in [
       ("end 999", "a went on to frame 1000"),
       ("1000 WAT2 + 99", "a went on to frame 1000"),
@@ -364,7 +365,7 @@ test "the log that got furthest is named, and a tie goes to the one given last" 
 
 test "a shorter run's warning comes after the others" with scenarios {
   options = each("", "--csv")
-  with_tool(() => {
+  with_tool(one_pocket, () => {
     outcome = run_on("start 0,end 9223372036854775806,|start 0,end 20", options)
     expect outcome.exit_code == 0
     expect outcome.stderr == """
@@ -378,7 +379,7 @@ test "a shorter run's warning comes after the others" with scenarios {
 
 test "a refused run has no warning that it's shorter" with scenarios {
   options = each("", "--csv")
-  with_tool(() => {
+  with_tool(one_pocket, () => {
     for (restarts, message) in [
       ("start 0,", "the run has no complete frame"),
       ("resume 10,12 A - 1,end 20,", "b:2: A doesn't hold a contact with part 1"),
@@ -397,8 +398,7 @@ test "a refused run has no warning that it's shorter" with scenarios {
 test "a visit from the surrounding parts is whole, and displacement has no time limit"
     with scenarios {
   log = "start 0,0 BEN1 + 57,5 BEN1 + 189,10 BEN1 - 189,5000 WAT2 + 190,9000 BEN1 - 57,end 9999,"
-  with_tool(() => {
-    write_file("pockets", trypsin)
+  with_tool(trypsin, () => {
     expect run_on(log, "--csv") == listed([
       "S1,BEN1,departed,5,9000,8995,0,57,57,WAT2", "S1,WAT2,unfinished,5000,,5000,0,(direct),,",
     ])
@@ -409,7 +409,7 @@ test "a visit from the surrounding parts is whole, and displacement has no time 
 }
 
 test "mistakes in the pockets and on the command line" with scenarios {
-  with_tool(() => {
+  with_tool(one_pocket, () => {
     write_file("bad", "pocket P\ninner x\n")
     expect run_command("bad -") == refusal("bad:2: x isn't the number of a part")
     write_file("empty", "")
@@ -429,16 +429,8 @@ const gated_trypsin = "{trypsin}  gate loop 215 216\n"
 const flickering = "start 0,3 BEN1 + 57,5 BEN1 - 57,5 BEN1 + 189,20 BEN1 - 189,21 BEN1 + 190,"
   + "40 BEN1 - 190,42 BEN1 + 189,60 BEN1 - 189,60 BEN1 + 215,62 BEN1 - 215,end 100,"
 
-// What --csv gives for a run that's accepted, with a grace.
-fn listed_with_absences(rows: [Str], warnings: [Str] = []) -> CommandResult {
-  heading =
-    "pocket,molecule,status,began,left,frames,rattles,route_in,route_out,displaced_by,absences\n"
-  CommandResult { ..listed([], warnings), stdout: heading + rows.map(row => "{row}\n").join("") }
-}
-
 test "the summary gives the grace, and the absences that it bridged" with scenarios {
-  with_tool(() => {
-    write_file("pockets", gated_trypsin)
+  with_tool(gated_trypsin, () => {
     expect run_on(flickering, "--grace 2") == CommandResult {
       stdout: """
         Frames 0 to 100
@@ -465,11 +457,11 @@ test "the summary gives the grace, and the absences that it bridged" with scenar
 }
 
 test "a shorter grace bridges less, and a grace of 0 is none at all" with scenarios {
-  with_tool(() => {
-    write_file("pockets", gated_trypsin)
-    expect run_on(flickering, "--grace 1 --csv") == listed_with_absences([
-      "S1,BEN1,departed,5,40,35,1,57,(direct),,1", "S1,BEN1,departed,42,62,20,0,(direct),loop,,0",
-    ])
+  with_tool(gated_trypsin, () => {
+    expect run_on(flickering, "--grace 1 --csv") == listed(
+      ["S1,BEN1,departed,5,40,35,1,57,(direct),,1", "S1,BEN1,departed,42,62,20,0,(direct),loop,,0"],
+      has_grace: true,
+    )
     expect run_on(flickering, "--grace 0 --csv") == listed([
       "S1,BEN1,departed,5,20,15,0,57,(direct),",
       "S1,BEN1,departed,21,40,19,0,(direct),(direct),",
@@ -483,24 +475,28 @@ test "the ways in and out reach across bridged absences" with scenarios {
   log = "start 0,2 BEN1 + 57,3 BEN1 - 57,4 BEN1 + 189,10 BEN1 - 189,11 BEN1 + 99,12 BEN1 - 99,"
     + "13 BEN1 + 216,14 BEN1 - 216,20 WAT2 + 57,21 WAT2 - 57,23 WAT2 + 190,25 WAT2 - 190,"
     + "30 WAT3 + 57,31 WAT3 - 57,32 WAT3 + 99,33 WAT3 - 99,end 40,"
-  with_tool(() => {
-    write_file("pockets", gated_trypsin)
-    expect run_on(log, "--grace 1 --csv") == listed_with_absences([
-      "S1,BEN1,departed,4,14,10,0,57,99 > loop,,2",
-      "S1,WAT2,departed,23,25,2,0,(direct),(direct),,0",
-    ])
+  with_tool(gated_trypsin, () => {
+    expect run_on(log, "--grace 1 --csv") == listed(
+      [
+        "S1,BEN1,departed,4,14,10,0,57,99 > loop,,2",
+        "S1,WAT2,departed,23,25,2,0,(direct),(direct),,0",
+      ],
+      has_grace: true,
+    )
   })
 }
 
 test "a visit is unfinished if the run ends within the grace" with scenarios {
   log = "start 0,5 BEN1 + 189,5 WAT2 + 190,5 WAT3 + 190,17 WAT3 - 190,18 WAT2 - 190,end 20,"
-  with_tool(() => {
-    write_file("pockets", gated_trypsin)
-    expect run_on(log, "--grace 3 --csv") == listed_with_absences([
-      "S1,WAT3,departed,5,17,12,0,(direct),(direct),,0",
-      "S1,BEN1,unfinished,5,,16,0,(direct),,,0",
-      "S1,WAT2,unfinished,5,,13,0,(direct),,,0",
-    ])
+  with_tool(gated_trypsin, () => {
+    expect run_on(log, "--grace 3 --csv") == listed(
+      [
+        "S1,WAT3,departed,5,17,12,0,(direct),(direct),,0",
+        "S1,BEN1,unfinished,5,,16,0,(direct),,,0",
+        "S1,WAT2,unfinished,5,,13,0,(direct),,,0",
+      ],
+      has_grace: true,
+    )
   })
 }
 
@@ -509,28 +505,30 @@ test "a displacement is judged in the frame that the departure is dated to" with
     + "35 WAT2 - 189,37 WAT2 + 57,40 WAT2 - 57,40 BEN2 - 190,41 BEN2 + 190,50 BEN2 - 190,"
     + "55 WAT3 + 189,60 WAT3 - 189,61 BEN3 + 190,62 WAT4 + 189,64 BEN3 - 190,65 BEN3 + 190,"
     + "68 WAT4 - 189,end 80,"
-  with_tool(() => {
-    write_file("pockets", gated_trypsin)
-    expect run_on(log, "--grace 3 --csv") == listed_with_absences([
-      "S1,WAT1,departed,2,10,8,0,(direct),(direct),BEN1,0",
-      "S1,BEN1,departed,8,11,3,0,(direct),(direct),,0",
-      "S1,WAT2,departed,30,40,10,0,(direct),57,,1",
-      "S1,BEN2,departed,32,50,18,1,(direct),(direct),,1",
-      "S1,WAT3,departed,55,60,5,0,(direct),(direct),,0",
-      "S1,WAT4,departed,62,68,6,0,(direct),(direct),,0",
-      "S1,BEN3,unfinished,61,,20,1,(direct),,,1",
-    ])
+  with_tool(gated_trypsin, () => {
+    expect run_on(log, "--grace 3 --csv") == listed(
+      [
+        "S1,WAT1,departed,2,10,8,0,(direct),(direct),BEN1,0",
+        "S1,BEN1,departed,8,11,3,0,(direct),(direct),,0",
+        "S1,WAT2,departed,30,40,10,0,(direct),57,,1",
+        "S1,BEN2,departed,32,50,18,1,(direct),(direct),,1",
+        "S1,WAT3,departed,55,60,5,0,(direct),(direct),,0",
+        "S1,WAT4,departed,62,68,6,0,(direct),(direct),,0",
+        "S1,BEN3,unfinished,61,,20,1,(direct),,,1",
+      ],
+      has_grace: true,
+    )
   })
 }
 
 test "an absence carries across a restart, and only frames that count lengthen it" with scenarios {
   logs = "start 0,10 BEN1 + 189,48 BEN1 - 189,end 60,"
     + "|start 50,50 BEN1 + 190,70 BEN1 - 190,72 WAT2 + 57,"
-  with_tool(() => {
-    write_file("pockets", gated_trypsin)
-    expect run_on(logs, "--grace 2 --csv") == listed_with_absences(
+  with_tool(gated_trypsin, () => {
+    expect run_on(logs, "--grace 2 --csv") == listed(
       ["S1,BEN1,unfinished,10,,60,1,(direct),,,1"],
       ["b has no `end` line, so frame 72 may be incomplete and is left out"],
+      has_grace: true,
     )
   })
 }
@@ -542,25 +540,28 @@ test "only a contact that counts ends an absence" with scenarios {
     "start 0,1 A + 1,5 A - 1,7 A + 1,|start 7,end 9,",         // Its frame is half written.
     "start 0,1 A + 1,5 A - 1,6 A + 99,end 9,",                 // Its part isn't the pocket's.
   )
-  with_tool(() => {
+  with_tool(one_pocket, () => {
     expect run_on(texts, "--grace 2 --csv")
-      == listed_with_absences(["P,A,departed,1,5,4,0,(direct),(direct),,0"])
+      == listed(["P,A,departed,1,5,4,0,(direct),(direct),,0"], has_grace: true)
   })
 }
 
 test "the longest grace works at the last frames that can be numbered" with scenarios {
   log = "start 0,1 A + 1,1 B + 1,9223372036853775806 A - 1,9223372036853775807 B - 1,"
     + "end 9223372036854775806,"
-  with_tool(() => {
-    expect run_on(log, "--grace 1000000 --csv") == listed_with_absences([
-      "P,A,departed,1,9223372036853775806,9223372036853775805,0,(direct),(direct),,0",
-      "P,B,unfinished,1,,9223372036853775806,0,(direct),,,0",
-    ])
+  with_tool(one_pocket, () => {
+    expect run_on(log, "--grace 1000000 --csv") == listed(
+      [
+        "P,A,departed,1,9223372036853775806,9223372036853775805,0,(direct),(direct),,0",
+        "P,B,unfinished,1,,9223372036853775806,0,(direct),,,0",
+      ],
+      has_grace: true,
+    )
   })
 }
 
 test "a grace has to be a whole number up to a million, and the help explains it" with scenarios {
-  with_tool(() => {
+  with_tool(one_pocket, () => {
     for wrong in ["1000001", "-1", "1.5", "1e3", "1,000", "two", "99999999999999999999"] {
       outcome = run_on(flickering, "--grace {wrong}")
       expect outcome.exit_code == 2 and outcome.stdout == "" and outcome.stderr.contains("--grace")
@@ -573,7 +574,7 @@ test "a grace has to be a whole number up to a million, and the help explains it
 }
 
 test "an earlier log that stops in its `end` line is taken at its word" with scenarios {
-  with_tool(() => {
+  with_tool(one_pocket, () => {
     expect run_on("start 0,5 A + 1,end 100|resume 90,end 200,", "--csv")
       == listed(["P,A,unfinished,5,,196,0,(direct),,"])
   })
@@ -587,8 +588,7 @@ const among_waters = "start 0,2 WAT7 + 189,8 BEN1 + 57,10 BEN1 - 57,10 BEN1 + 19
   + "70 WAT8 + 300,73 WAT8 - 300,90 WAT9 + 190,end 100,"
 
 test "--only leaves the other kinds out of the summary and the CSV" with scenarios {
-  with_tool(() => {
-    write_file("pockets", two_pockets)
+  with_tool(two_pockets, () => {
     expect run_on(among_waters, "--only BEN") == CommandResult {
       stdout: """
         Frames 0 to 100
@@ -624,8 +624,7 @@ test "--only leaves the other kinds out of the summary and the CSV" with scenari
 }
 
 test "a kind that matches nothing isn't an error" with scenarios {
-  with_tool(() => {
-    write_file("pockets", two_pockets)
+  with_tool(two_pockets, () => {
     expect run_on(among_waters, "--only ATP") == CommandResult {
       stdout: "Frames 0 to 100\nOnly: ATP\n\nPocket S1: no visits\n\nPocket S2: no visits\n",
       stderr: warning_lines([never_visited("ATP")]),
@@ -636,8 +635,7 @@ test "a kind that matches nothing isn't an error" with scenarios {
 }
 
 test "a molecule that isn't chosen still displaces, and is still checked" with scenarios {
-  with_tool(() => {
-    write_file("pockets", two_pockets)
+  with_tool(two_pockets, () => {
     expect run_on(among_waters, "--only WAT7 --csv")
       == listed(["S1,WAT7,departed,2,12,10,0,(direct),(direct),BEN1"])
     expect run_on(among_waters, "--only WAT").stdout.contains("BEN1 displaced WAT7")
@@ -651,8 +649,7 @@ const similar_names = "start 0,1 NA7 + 189,3 NA7 - 189,5 NAD1 + 189,8 NAD1 - 189
   + "47 na3 - 190,50 XNA4 + 190,58 XNA4 - 190,end 60,"
 
 test "--only tells similar names apart, and lists a molecule of two kinds once" with scenarios {
-  with_tool(() => {
-    write_file("pockets", gated_trypsin)
+  with_tool(gated_trypsin, () => {
     expect run_on(similar_names, "--only NA --csv") == listed([
       "S1,NA7,departed,1,3,2,0,(direct),(direct),", "S1,NA,departed,10,14,4,0,(direct),(direct),",
     ])
@@ -666,8 +663,7 @@ test "--only tells similar names apart, and lists a molecule of two kinds once" 
 test "the chosen kinds share their statistics, and are named once, after the grace" with scenarios {
   logs = "start 0,1 WAT1 + 189,3 WAT1 - 189,5 BEN1 + 189,20 BEN1 - 189,21 BEN1 + 190,28 BEN1 - 190,"
     + "end 30,|resume 26,40 BEN1 - 190,40 BEN1 + 57,42 BEN1 - 57,50 NA7 + 189,53 NA7 - 189,end 60,"
-  with_tool(() => {
-    write_file("pockets", gated_trypsin)
+  with_tool(gated_trypsin, () => {
     expect run_on(logs, "--only NA --grace 1 --only BEN --only NA") == CommandResult {
       stdout: """
         Frames 0 to 60
@@ -693,8 +689,7 @@ test "the chosen kinds share their statistics, and are named once, after the gra
 }
 
 test "a kind can't be empty or have a blank in it, and the help explains it" with scenarios {
-  with_tool(() => {
-    write_file("pockets", gated_trypsin)
+  with_tool(gated_trypsin, () => {
     for wrong in ["'BEN NA'", "''", "'BEN\tNA'", "' '", "'NA '", "NA --only ''", "--csv"] {
       outcome = run_on(similar_names, "--only {wrong}")
       expect outcome.exit_code == 2 and outcome.stdout == "" and outcome.stderr.contains("--only")
@@ -713,8 +708,7 @@ fn keeps_none(log: Str, frame: Int) -> Text {
 }
 
 test "there's a warning if a `start` keeps none of the contacts" with scenarios {
-  with_tool(() => {
-    write_file("pockets", small_pocket)
+  with_tool(small_pocket, () => {
     expect run_on("start 0,5 BEN1 + 1,end 99,|start 100,end 200,", "--csv")
       == listed(["S1,BEN1,departed,5,100,95,0,(direct),(direct),"], [keeps_none("b", 99)])
 
@@ -731,8 +725,7 @@ test "there's a warning if a `start` keeps none of the contacts" with scenarios 
 
 test "a `start` is judged by the pockets' contacts at the end of its first frame" with scenarios {
   first = "start 0,5 A + 1,5 B + 3,5 C + 50,end 9,"
-  with_tool(() => {
-    write_file("pockets", "{one_pocket}pocket Q\ninner 3\n")
+  with_tool("{one_pocket}pocket Q\ninner 3\n", () => {
     for (restarts, is_warned) in [
       ("start 10,10 B + 3,end 20,", false),  // One is enough, at any pocket and of any kind.
       ("start 10,10 A + 1,11 A - 1,end 20,", false),
@@ -759,7 +752,7 @@ test "a `start` is judged by the pockets' contacts at the end of its first frame
 test "a `start` only gets that warning if its first frame counts" with scenarios {
   first = "start 0,5 A + 1,end 9,"
   replaced = "c replaces all of b, as it begins at the same frame"
-  with_tool(() => {
+  with_tool(one_pocket, () => {
     expect run_on("{first}|start 10,10 B + 1,11 B - 1").stderr
       == warning_lines(["b has no `end` line, so frame 10 may be incomplete and is left out"])
     expect run_on("{first}|start 10,end 20,|resume 10,end 20,").stderr == warning_lines([replaced])
@@ -779,8 +772,7 @@ fn has_no_change(log: Str, frame: Int, earlier: Str) -> Text {
 }
 
 test "there's a warning if a `resume` replaces a frame's changes with none" with scenarios {
-  with_tool(() => {
-    write_file("pockets", small_pocket)
+  with_tool(small_pocket, () => {
     expect run_on("start 0,5 BEN1 + 1,80 BEN1 - 1,end 80,|resume 80,end 200,", "--csv")
       == listed(["S1,BEN1,unfinished,5,,196,0,(direct),,"], [has_no_change("b", 80, "a")])
 
@@ -793,7 +785,7 @@ test "there's a warning if a `resume` replaces a frame's changes with none" with
 
 test "a `resume` is judged by the whole lines for a pocket's parts in its first frame"
     with scenarios {
-  with_tool(() => {
+  with_tool(one_pocket, () => {
     for (earlier, restart, is_warned) in [
       ("10 A - 1,", "end 20,", true),  // The earlier log needn't have completed the frame.
       ("10 B + 7,10 B - 7,end 15,", "end 20,", true),
@@ -815,7 +807,7 @@ test "a `resume` is compared with the log just before it, if its first frame cou
     with scenarios {
   first = "start 0,5 A + 1,10 A - 1,end 10,"
   replaced = "c replaces all of b, as it begins at the same frame"
-  with_tool(() => {
+  with_tool(one_pocket, () => {
     expect run_on("{first}|resume 10,10 B + 50,").stderr == warning_lines([
       "b has no `end` line, so frame 10 may be incomplete and is left out",
       "the run ends at frame 9, but a went on to frame 10",
@@ -833,8 +825,7 @@ test "a `resume` is compared with the log just before it, if its first frame cou
 test "restarts that repeat a change or keep a contact get no warning" with scenarios {
   logs = "start 0,5 BEN1 + 1,6 WAT1 + 7,end 99,|start 100,100 WAT1 + 7,150 WAT1 + 1,end 150,"
     + "|resume 150,150 WAT1 + 1,end 200,"
-  with_tool(() => {
-    write_file("pockets", small_pocket)
+  with_tool(small_pocket, () => {
     expect run_on(logs, "--csv") == listed([
       "S1,BEN1,departed,5,100,95,0,(direct),(direct),", "S1,WAT1,unfinished,150,,51,0,7,,",
     ])
@@ -844,8 +835,7 @@ test "restarts that repeat a change or keep a contact get no warning" with scena
 fn never_visited(kind: Str) -> Text { "no molecule of kind {kind} visited a pocket" }
 
 test "there's a warning for a kind that no visit is of" with scenarios {
-  with_tool(() => {
-    write_file("pockets", small_pocket)
+  with_tool(small_pocket, () => {
     expect run_on("start 0,5 BEN1 + 1,10 NA7 + 1,15 NA7 - 1,end 20,", "--only BEN --only NAA --csv")
       == listed(["S1,BEN1,unfinished,5,,16,0,(direct),,"], [never_visited("NAA")])
     expect run_on("start 0,3 NA7 + 7,5 BEN1 + 1,9 NA7 - 7,end 20,", "--only NA") == CommandResult {
@@ -862,7 +852,7 @@ test "each such kind is named once, in the order first given and before the othe
 
   // NA12 is of two of the kinds, and K's only visit is in a frame that's replaced.
   logs = "start 0,1 NA12 + 1,15 K + 1,end 19,|start 10,end 20,"
-  with_tool(() => {
+  with_tool(one_pocket, () => {
     expect run_on(logs, "{kinds} {format}").stderr == warning_lines([
       never_visited("Z"),
       never_visited("K"),
@@ -876,14 +866,14 @@ test "each such kind is named once, in the order first given and before the othe
 
 test "a kind's warning is one whole line, whatever the kind" with scenarios {
   long = "K".repeat(5000)
-  with_tool(() => {
+  with_tool(one_pocket, () => {
     expect run_on("start 0,end 9,", "--only 'A\nB' --only {long}").stderr
       == warning_lines([never_visited(`A\x0aB`), never_visited(long)])
   })
 }
 
 test "a gap after a crash is refused, with the reason" with scenarios {
-  with_tool(() => {
+  with_tool(one_pocket, () => {
     expect run_on("start 0,5 BEN1 + 1,|resume 50,end 200,")
       == refusal("frames 5 to 49 are missing between a and b, and a has no `end` line")
 
@@ -897,8 +887,7 @@ test "--top shortens the routes and the displacements" with scenarios {
   log = "start 0,0 WAT1 + 189,3 BEN1 + 57,5 BEN1 + 190,6 BEN1 - 57,8 WAT1 - 189,10 WAT2 + 215,"
     + "12 WAT2 + 189,13 WAT2 - 215,14 BEN1 - 190,14 BEN1 + 99,16 BEN1 - 99,20 WAT2 - 189,"
     + "22 WAT3 + 57,24 WAT3 + 190,24 WAT3 - 57,end 30,"
-  with_tool(() => {
-    write_file("pockets", gated_trypsin)
+  with_tool(gated_trypsin, () => {
     expect run_on(log, "--top 1") == CommandResult {
       stdout: """
         Frames 0 to 30
@@ -932,8 +921,7 @@ test "--top shortens the routes and the displacements" with scenarios {
 
 test "a restart can come from standard input" with scenarios {
   restart = "start 0\n7 BEN1 + 190\n12 BEN1 - 190\nend 30\n"
-  with_tool(() => {
-    write_file("pockets", gated_trypsin)
+  with_tool(gated_trypsin, () => {
     write_file("a", "start 0\n5 BEN1 + 189\nend 20\n")
     expect run_command("pockets a - --csv", input: restart) == listed(
       ["S1,BEN1,departed,7,12,5,0,(direct),(direct),"],
@@ -944,8 +932,7 @@ test "a restart can come from standard input" with scenarios {
 
 test "ties go by the pockets' order, and then by the molecules' names" with scenarios {
   log = "start 0,1 WAT9 + 5,1 WAT10 + 5,4 NA2 + -3,4 NA1 + -3,6 WAT9 - 5,6 WAT10 - 5,end 9,"
-  with_tool(() => {
-    write_file("pockets", "pocket S2\n  inner 5\npocket S1\n  inner 5 -3\n")
+  with_tool("pocket S2\n  inner 5\npocket S1\n  inner 5 -3\n", () => {
     expect run_on(log, "--csv") == listed([
       "S2,WAT10,departed,1,6,5,0,(direct),(direct),",
       "S2,WAT9,departed,1,6,5,0,(direct),(direct),",
@@ -959,8 +946,7 @@ test "ties go by the pockets' order, and then by the molecules' names" with scen
 
 test "a contradiction in a frame that's replaced isn't refused" with scenarios {
   logs = "start 0,5 BEN1 + 189,15 BEN1 + 189,end 19,|resume 10,12 BEN1 - 189,end 20"
-  with_tool(() => {
-    write_file("pockets", gated_trypsin)
+  with_tool(gated_trypsin, () => {
     expect run_on(logs, "--csv") == listed(
       ["S1,BEN1,departed,5,12,7,0,(direct),(direct),"],
       ["b stops in its `end` line, so the run may have gone on past frame 20"],
@@ -970,8 +956,7 @@ test "a contradiction in a frame that's replaced isn't refused" with scenarios {
 
 test "--only CO chooses CO21 too, though that may be a CO2" with scenarios {
   log = "start 0,2 CO7 + 189,5 CO7 - 189,8 CO21 + 190,12 CO21 - 190,14 COA1 + 190,end 20,"
-  with_tool(() => {
-    write_file("pockets", gated_trypsin)
+  with_tool(gated_trypsin, () => {
     expect run_on(log, "--only CO --csv") == listed([
       "S1,CO7,departed,2,5,3,0,(direct),(direct),", "S1,CO21,departed,8,12,4,0,(direct),(direct),",
     ])
@@ -981,16 +966,14 @@ test "--only CO chooses CO21 too, though that may be a CO2" with scenarios {
 test "a line after `end` is refused even with no line ending, unless it's blank or a comment"
     with scenarios {
   log = "start 0,5 BEN1 + 189,end 20,"
-  with_tool(() => {
-    write_file("pockets", gated_trypsin)
+  with_tool(gated_trypsin, () => {
     expect run_on("{log}21 BEN1 - 189") == refusal("a:4: this line comes after `end`")
     for rest in [" ", "# done"] { expect run_on("{log}{rest}") == run_on(log) }
   })
 }
 
 test "a part has to be a whole number, even if it's in no pocket" with scenarios {
-  with_tool(() => {
-    write_file("pockets", gated_trypsin)
+  with_tool(gated_trypsin, () => {
     expect run_on("start 0,5 BEN1 + 189,6 BEN1 + 184A,end 20,")
       == refusal("a:3: a part has to be a whole number")
   })
@@ -998,7 +981,7 @@ test "a part has to be a whole number, even if it's in no pocket" with scenarios
 
 test "a gate's name has to begin with an ASCII letter, and have no other punctuation than - or _"
     with scenarios {
-  with_tool(() => {
+  with_tool(one_pocket, () => {
     for name in ["2a", "Ω-loop", "loopΩ", "F/G"] {
       write_file("pockets", "pocket S1\n  inner 189 190\n  gate {name} 215 216\n")
       expect run_on("start 0,5 BEN1 + 189,end 20,")
@@ -1007,42 +990,26 @@ test "a gate's name has to begin with an ASCII letter, and have no other punctua
   })
 }
 
-// Runs the logs against the model's pockets.
-fn run_drawn(drawn: [Text], options: Str) -> CommandResult {
-  write_file("pockets", model.pockets_file)
-  var command = "pockets {options}"
-  for position, log in drawn {
-    write_file("log{position}", log)
-    command.add(" log{position}")
-  }
-
-  run_command(command)
-}
-
 fn warning_lines(warnings: [Text]) -> Text {
   warnings.map(warning => "visits: warning: {warning}\n").join("")
 }
 
-fn expected_warnings(made: model.Run) -> Text { warning_lines(made.warnings) }
-
 test "a run with restarts and crashes matches the model" (seed: u64) with scenarios {
   made = model.make_run(seed)
-  with_tool(() => {
-    expect run_drawn(made.logs, "--csv") == CommandResult {
-      stdout: listing.heading(0) + model.expected_rows(made.frames),
-      stderr: expected_warnings(made),
-    }
+  with_tool(model.pockets_file, () => {
+    expect run_logs(made.logs, "--csv")
+      == listed(model.expected_rows(made.frames).lines(), made.warnings)
   })
 }
 
 test "the summary of such a run matches the model" (seed: u64) with scenarios {
   made = model.make_run(seed)
-  with_tool(() => {
+  with_tool(model.pockets_file, () => {
     for (options, top) in [("", 10), ("--top 1", 1), ("--top 3", 3)] {
-      outcome = run_drawn(made.logs, options)
+      outcome = run_logs(made.logs, options)
       expect outcome.exit_code == 0
       expect model_summary.without_layout(outcome.stdout) == model_summary.expected_lines(made, top)
-      expect outcome.stderr == expected_warnings(made)
+      expect outcome.stderr == warning_lines(made.warnings)
     }
   })
 }
@@ -1052,15 +1019,13 @@ const graces = [1, 2, 3, 7, 1_000_000]
 
 test "such a run matches the model with a grace too" (seed: u64) with scenarios {
   made = model.make_run(seed)
-  with_tool(() => {
+  with_tool(model.pockets_file, () => {
     for grace in graces {
-      expect run_drawn(made.logs, "--csv --grace {grace}") == CommandResult {
-        stdout: listing.heading(Grace(grace)) + model.expected_rows(made.frames, grace),
-        stderr: expected_warnings(made),
-      }
+      expect run_logs(made.logs, "--csv --grace {grace}")
+        == listed(model.expected_rows(made.frames, grace).lines(), made.warnings, has_grace: true)
 
-      outcome = run_drawn(made.logs, "--top 3 --grace {grace}")
-      expect outcome.exit_code == 0 and outcome.stderr == expected_warnings(made)
+      outcome = run_logs(made.logs, "--top 3 --grace {grace}")
+      expect outcome.exit_code == 0 and outcome.stderr == warning_lines(made.warnings)
       expect model_summary.without_layout(outcome.stdout)
         == model_summary.expected_lines(made, 3, grace)
     }
@@ -1080,18 +1045,17 @@ const choices: List<List<Text>> = [
 
 test "such a run matches the model with --only too" (seed: u64) with scenarios {
   made = model.make_run(seed)
-  grace = Grace(seed % 3)
-  with_tool(() => {
+  grace = Int(seed % 3)
+  with_tool(model.pockets_file, () => {
     for only in choices {
       options = "--grace {grace} --only {only.join(" --only ")}"
-      stderr = warning_lines(model.kind_warnings(made.frames, grace, only) + made.warnings)
-      expect run_drawn(made.logs, "--csv {options}") == CommandResult {
-        stdout: listing.heading(grace) + model.expected_rows(made.frames, grace, only),
-        stderr,
-      }
+      rows = model.expected_rows(made.frames, grace, only)
+      warnings = model.kind_warnings(made.frames, grace, only) + made.warnings
+      expect run_logs(made.logs, "--csv {options}")
+        == listed(rows.lines(), warnings, has_grace: grace > 0)
 
-      outcome = run_drawn(made.logs, "--top 2 {options}")
-      expect outcome.exit_code == 0 and outcome.stderr == stderr
+      outcome = run_logs(made.logs, "--top 2 {options}")
+      expect outcome.exit_code == 0 and outcome.stderr == warning_lines(warnings)
       expect model_summary.without_layout(outcome.stdout)
         == model_summary.expected_lines(made, 2, grace, only)
     }
@@ -1102,7 +1066,7 @@ test "such a run matches the model with --only too" (seed: u64) with scenarios {
 fn short_run(seed: u64) -> List<model.Snapshot> { copy model.make_run(seed).frames.first_items(12) }
 
 fn check_restarts(frames: [model.Snapshot], options: Str) {
-  unbroken = run_drawn([model.plain_log(frames, 0, frames.size)], options)
+  unbroken = run_logs([model.plain_log(frames, 0, frames.size)], options)
   expect unbroken.exit_code == 0
   for at in 1..frames.size {
     for (first_until, resumes) in [(at, false), (at, true), (frames.size, at % 2 == 0)] {
@@ -1113,30 +1077,33 @@ fn check_restarts(frames: [model.Snapshot], options: Str) {
 
       // Every contact may really break in that frame, which looks like a slip.
       stderr = warning_lines(model.restart_warnings(drawn, [0, at], frames))
-      expect run_drawn(drawn, options) == CommandResult { ..unbroken, stderr }
+      expect run_logs(drawn, options) == CommandResult { ..unbroken, stderr }
     }
   }
 }
 
 test "a restart at any frame changes no visit" (seed: u64) with scenarios {
-  with_tool(() => check_restarts(short_run(seed), "--csv"))
+  with_tool(model.pockets_file, () => check_restarts(short_run(seed), "--csv"))
 }
 
 test "a restart at any frame changes no visit with a grace either" (seed: u64) with scenarios {
-  with_tool(() => check_restarts(short_run(seed), "--csv --grace {1 + seed % 4}"))
+  with_tool(
+    model.pockets_file,
+    () => check_restarts(short_run(seed), "--csv --grace {1 + seed % 4}"),
+  )
 }
 
 test "a wrong `start` or new names never change the report in silence" (seed: u64) with scenarios {
   frames = short_run(seed)
-  with_tool(() => {
-    unbroken = run_drawn([model.plain_log(frames, 0, frames.size)], "--csv")
+  with_tool(model.pockets_file, () => {
+    unbroken = run_logs([model.plain_log(frames, 0, frames.size)], "--csv")
     for at in 1..frames.size {
       first = model.plain_log(frames, 0, at)
       for slip in [
         model.plain_log(frames, at, frames.size, resumes: true).replace("resume", "start"),
         model.plain_log(frames, at, frames.size).replace(" A", " ZA"),
       ] {
-        outcome = run_drawn([first, slip], "--csv")
+        outcome = run_logs([first, slip], "--csv")
         expect outcome.stdout.replace("ZA", "A").lines().sorted()
             == unbroken.stdout.lines().sorted()
           or outcome.stderr != ""
@@ -1148,13 +1115,13 @@ test "a wrong `start` or new names never change the report in silence" (seed: u6
 test "a `resume` that's one frame early never changes the report in silence" (seed: u64)
     with scenarios {
   frames = short_run(seed)
-  with_tool(() => {
-    unbroken = run_drawn([model.plain_log(frames, 0, frames.size)], "--csv")
+  with_tool(model.pockets_file, () => {
+    unbroken = run_logs([model.plain_log(frames, 0, frames.size)], "--csv")
     for at in 2..frames.size {
       frame = model.first_frame + at
       slip = model.plain_log(frames, at, frames.size, resumes: true)
         .replace("resume {frame}", "resume {frame - 1}")
-      outcome = run_drawn([model.plain_log(frames, 0, at), slip], "--csv")
+      outcome = run_logs([model.plain_log(frames, 0, at), slip], "--csv")
       expect outcome == unbroken or outcome.stderr != ""
     }
   })
@@ -1163,12 +1130,12 @@ test "a `resume` that's one frame early never changes the report in silence" (se
 test "stopping a run early changes no departure, and lengthens no stay" (seed: u64) with scenarios {
   frames = short_run(seed)
   options = "--csv --grace {1 + seed % 4}"
-  with_tool(() => {
-    whole = run_drawn([model.plain_log(frames, 0, frames.size)], options).stdout
+  with_tool(model.pockets_file, () => {
+    whole = run_logs([model.plain_log(frames, 0, frames.size)], options).stdout
       .lines()
       .map(row => "{row}")
     for until in 1..frames.size {
-      outcome = run_drawn([model.plain_log(frames, 0, until)], options)
+      outcome = run_logs([model.plain_log(frames, 0, until)], options)
       expect outcome.exit_code == 0
       for at, row in outcome.stdout.lines() {
         [pocket, molecule, "unfinished", began, _, so_far, ..] = row.split(',').list() else {
@@ -1189,12 +1156,12 @@ test "stopping a run early changes no departure, and lengthens no stay" (seed: u
 
 test "a missing frame is refused wherever it is" (seed: u64) with scenarios {
   frames = short_run(seed)
-  with_tool(() => {
+  with_tool(model.pockets_file, () => {
     for at in 1..frames.size - 1 {
       missing = model.first_frame + at
       restart = model.plain_log(frames, at + 1, frames.size, at % 2 == 0)
-      expect run_drawn([model.plain_log(frames, 0, at), restart], "")
-        == refusal("frames {missing} to {missing} are missing between log0 and log1")
+      expect run_logs([model.plain_log(frames, 0, at), restart])
+        == refusal("frames {missing} to {missing} are missing between a and b")
     }
   })
 }
@@ -1204,11 +1171,11 @@ test "a gap is put down to a crash just when the log before it has lost its `end
   frames = short_run(seed).first_items(3)
   log = model.plain_log(frames, 0, frames.size)
   until = model.first_frame + frames.size
-  with_tool(() => {
+  with_tool(model.pockets_file, () => {
     for size in "start 100\n".size..=log.size {
       written = log[..size]
-      outcome = run_drawn(["start 0\nend 99\n", written, "resume 200\nend 300\n"], "")
-      gap = "to 199 are missing between log1 and log2"
+      outcome = run_logs(["start 0\nend 99\n", written, "resume 200\nend 300\n"])
+      gap = "to 199 are missing between b and c"
       if written.contains("end {until - 1}") {
         expect outcome == refusal("frames {until} {gap}")
         continue
@@ -1217,7 +1184,7 @@ test "a gap is put down to a crash just when the log before it has lost its `end
       // The frame of its last whole line may be incomplete.
       last_line = written.cut_last('\n').0.lines().last() else panic("it has a header")
       frame = last_line.trim_prefix("start ").cut(' ').0
-      expect outcome == refusal("frames {frame} {gap}, and log1 has no `end` line")
+      expect outcome == refusal("frames {frame} {gap}, and b has no `end` line")
     }
   })
 }
@@ -1227,17 +1194,17 @@ test "a change that's logged twice is refused, if its part is in a pocket" (seed
   frames = short_run(seed)
   log = model.plain_log(frames, 0, frames.size)
   lines = log.lines()
-  with_tool(() => {
-    undamaged = run_drawn([log], "")
+  with_tool(model.pockets_file, () => {
+    undamaged = run_logs([log])
     for at, line in lines {
       [_, molecule, sign, part] = line.words().list() else continue
-      outcome = run_drawn([(copy lines[..at + 1] + lines[at..]).join("\n") + "\n"], "")
+      outcome = run_logs([(copy lines[..at + 1] + lines[at..]).join("\n") + "\n"])
       state = if sign == "+" { "already holds" } else { "doesn't hold" }
       expect outcome
         == if part == "7" {
           undamaged
         } else {
-          refusal("log0:{at + 2}: {molecule} {state} a contact with part {part}")
+          refusal("a:{at + 2}: {molecule} {state} a contact with part {part}")
         }
     }
   })
@@ -1261,10 +1228,10 @@ test "a crash at any byte makes up no departure" with scenarios {
 
     """
 
-  with_tool(() => {
+  with_tool(model.pockets_file, () => {
     for size in "start 100\n101 A + 1\n".size..=log.size {
       written = log[..size]
-      outcome = run_drawn([written], "--csv")
+      outcome = run_logs([written], "--csv")
       expect outcome.exit_code == 0
 
       // A departure is known once a whole line of a later frame follows it.
@@ -1294,11 +1261,11 @@ test "a log that's cut anywhere gives its whole report, or says that something's
   }
 
   log.add("end {frames.size + quiet_frames}\n")
-  with_tool(() => {
-    whole = run_drawn([log], "")
+  with_tool(model.pockets_file, () => {
+    whole = run_logs([log])
     expect whole.exit_code == 0 and whole.stderr == ""
     for size in 0..log.size {
-      outcome = run_drawn([log[..size]], "")
+      outcome = run_logs([log[..size]])
       expect outcome == whole or outcome.stderr != ""
     }
   })

@@ -21,13 +21,14 @@ pub const sites: List<Site> = [
 
 // They're in order of their names. The first two are of one kind.
 const molecules: List<Text> = ["A", "A12", "AB"]
+pub const log_names: List<Text> = ["a", "b", "c", "d"]
 pub const first_frame = 100
 
 // The contacts that are held in one frame.
 pub type Snapshot = Set<(Text, Int)>
 
 pub data Run {
-  logs: List<Text> = [],  // They're saved as log0, log1 and so on.
+  logs: List<Text> = [],  // They're saved under `log_names`.
   frames: List<Snapshot> = [],
   replaced_frames: Int = 0,
   warnings: List<Text> = [],
@@ -51,7 +52,7 @@ pub fn make_run(seed: u64) -> Run {
   last = run.logs.size - 1
   if not run.logs[last].contains("end") {
     run.warnings.push(
-      "log{last} has no `end` line, "
+      "{log_names[last]} has no `end` line, "
         + "so frame {first_frame + run.frames.size} may be incomplete and is left out"
     )
   }
@@ -59,7 +60,7 @@ pub fn make_run(seed: u64) -> Run {
   last_frame = first_frame + run.frames.size - 1
   if completed.max() is some((frame, number)) and frame > last_frame {
     run.warnings.push(
-      "the run ends at frame {last_frame}, but log{number} went on to frame {frame}"
+      "the run ends at frame {last_frame}, but {log_names[number]} went on to frame {frame}"
     )
   }
 
@@ -70,7 +71,7 @@ pub fn make_run(seed: u64) -> Run {
 pub fn restart_warnings(logs: [Text], starts: [Int], frames: [Snapshot]) -> List<Text> {
   var warnings = List<Text>()
   for number in 1..logs.size {
-    (name, earlier, at) = ("log{number}", "log{number - 1}", starts[number])
+    (name, earlier, at) = (log_names[number], log_names[number - 1], starts[number])
     if at == starts[number - 1] {
       warnings.push("{name} replaces all of {earlier}, as it begins at the same frame")
     }
