@@ -3,15 +3,23 @@ import server/scenarios { CommandResult, run_command, write_file }
 import ./model
 import ./model_summary
 
-const one_pocket = "pocket P\ninner 1 2\nsurrounding 7 8\n"
+pub const one_pocket = "pocket P\ninner 1 2\nsurrounding 7 8\n"
+
+pub const small_pocket = "pocket S1\n  inner 1\n  surrounding 7 8\n"
+
+pub const trypsin = "pocket S1\n  inner 189 190\n  surrounding 57 99\n"
+
+pub const gated_trypsin = "{trypsin}  gate loop 215 216\n"
+
+pub const two_pockets = "{gated_trypsin}pocket S2\n  inner 300\n  surrounding 301\n"
 
 // Runs the scene on a machine whose file `pockets` has those definitions.
-fn with_tool(pockets: Str, scene: fn()) {
+pub fn with_tool(pockets: Str, scene: fn()) {
   scenarios.run(main, autostart: false, files: [("pockets", pockets)], scene)
 }
 
 // Writes the logs to the files a, b and so on, and runs the program on them.
-fn run_logs(texts: [Text], options: Str = "") -> CommandResult {
+pub fn run_logs(texts: [Text], options: Str = "") -> CommandResult {
   var command = "pockets {options}"
   for position, log in texts {
     name = model.log_names[position]
@@ -23,19 +31,49 @@ fn run_logs(texts: [Text], options: Str = "") -> CommandResult {
 }
 
 // Takes the logs in short, with a comma for the end of a line, and a bar for the end of a log.
-fn run_on(texts: Str, options: Str = "") -> CommandResult {
+pub fn run_on(texts: Str, options: Str = "") -> CommandResult {
   run_logs(texts.split('|').map(log => log.replace(",", "\n")), options)
 }
 
-fn pockets_report(texts: Str) -> Text {
+pub fn pockets_report(texts: Str) -> Text {
   outcome = run_on(texts)
   expect outcome.exit_code == 0
   outcome.stdout.cut_text("\n\n").1 else panic("a report has a heading")
 }
 
-fn refusal(message: Str) -> CommandResult {
+// The frames of a drawn run, for a test that runs the program many times on each.
+pub fn short_run(seed: u64) -> List<model.Snapshot> {
+  copy model.make_run(seed).frames.first_items(12)
+}
+
+// What --csv gives for a run that's accepted. With a grace, it has a column of absences.
+pub fn listed(rows: [Str], warnings: [Text] = [], has_grace: Bool = false) -> CommandResult {
+  heading = "pocket,molecule,status,began,left,frames,rattles,route_in,route_out,displaced_by"
+    + if has_grace { ",absences\n" } else { "\n" }
+  CommandResult {
+    stdout: heading + rows.map(row => "{row}\n").join(""),
+    stderr: warning_lines(warnings),
+  }
+}
+
+pub fn refusal(message: Str) -> CommandResult {
   CommandResult { exit_code: 1, stderr: "visits: {message}\n" }
 }
+
+pub fn warning_lines(warnings: [Text]) -> Text {
+  warnings.map(warning => "visits: warning: {warning}\n").join("")
+}
+
+pub fn keeps_none(log: Str, frame: Int) -> Text {
+  "{log} keeps none of frame {frame}'s contacts, "
+    + "so check its names and whether it should begin with `resume`"
+}
+
+pub fn has_no_change(log: Str, frame: Int, earlier: Str) -> Text {
+  "{log} has no change in frame {frame}, though {earlier} has, so check its `resume` line"
+}
+
+pub fn never_visited(kind: Str) -> Text { "no molecule of kind {kind} visited a pocket" }
 
 test "a visit with a rattle, from standard input" with scenarios {
   log = "start 0\n2 A + 7\n3 A + 1\n4 A - 1\n5 A + 2\n5 A - 7\n7 A + 8\n7 A - 2\n9 A - 8\nend 20\n"
@@ -271,20 +309,8 @@ test "the summary and --csv both give every warning" with scenarios {
   })
 }
 
-const trypsin = "pocket S1\n  inner 189 190\n  surrounding 57 99\n"
-
 // The ligand leaves in frame 500.
 const long_run = "start 0,3 BEN1 + 57,5 BEN1 + 189,6 BEN1 - 57,500 BEN1 - 189,end 1000,"
-
-// What --csv gives for a run that's accepted. With a grace, it has a column of absences.
-fn listed(rows: [Str], warnings: [Text] = [], has_grace: Bool = false) -> CommandResult {
-  heading = "pocket,molecule,status,began,left,frames,rattles,route_in,route_out,displaced_by"
-    + if has_grace { ",absences\n" } else { "\n" }
-  CommandResult {
-    stdout: heading + rows.map(row => "{row}\n").join(""),
-    stderr: warning_lines(warnings),
-  }
-}
 
 test "there's a warning if a restart crashes before it has caught up" with scenarios {
   with_tool(trypsin, () => {
@@ -422,8 +448,6 @@ test "mistakes in the pockets and on the command line" with scenarios {
     expect run_command("--help").stdout.contains("usage")
   })
 }
-
-const gated_trypsin = "{trypsin}  gate loop 215 216\n"
 
 // The ligand is absent in frame 20, and in frames 40 and 41.
 const flickering = "start 0,3 BEN1 + 57,5 BEN1 - 57,5 BEN1 + 189,20 BEN1 - 189,21 BEN1 + 190,"
@@ -580,8 +604,6 @@ test "an earlier log that stops in its `end` line is taken at its word" with sce
   })
 }
 
-const two_pockets = "{gated_trypsin}pocket S2\n  inner 300\n  surrounding 301\n"
-
 // BEN1 displaces WAT7, and BEN2 displaces BEN1. Only water visits S2.
 const among_waters = "start 0,2 WAT7 + 189,8 BEN1 + 57,10 BEN1 - 57,10 BEN1 + 190,12 WAT7 - 189,"
   + "50 BEN2 + 215,52 BEN2 - 215,52 BEN2 + 189,58 BEN1 - 190,58 BEN1 + 99,60 BEN1 - 99,"
@@ -700,13 +722,6 @@ test "a kind can't be empty or have a blank in it, and the help explains it" wit
   })
 }
 
-const small_pocket = "pocket S1\n  inner 1\n  surrounding 7 8\n"
-
-fn keeps_none(log: Str, frame: Int) -> Text {
-  "{log} keeps none of frame {frame}'s contacts, "
-    + "so check its names and whether it should begin with `resume`"
-}
-
 test "there's a warning if a `start` keeps none of the contacts" with scenarios {
   with_tool(small_pocket, () => {
     expect run_on("start 0,5 BEN1 + 1,end 99,|start 100,end 200,", "--csv")
@@ -765,10 +780,6 @@ test "a `start` only gets that warning if its first frame counts" with scenarios
     expect run_on("{first}|start 10,15 A - 1,end 20,")
       == refusal("b:2: A doesn't hold a contact with part 1")
   })
-}
-
-fn has_no_change(log: Str, frame: Int, earlier: Str) -> Text {
-  "{log} has no change in frame {frame}, though {earlier} has, so check its `resume` line"
 }
 
 test "there's a warning if a `resume` replaces a frame's changes with none" with scenarios {
@@ -831,8 +842,6 @@ test "restarts that repeat a change or keep a contact get no warning" with scena
     ])
   })
 }
-
-fn never_visited(kind: Str) -> Text { "no molecule of kind {kind} visited a pocket" }
 
 test "there's a warning for a kind that no visit is of" with scenarios {
   with_tool(small_pocket, () => {
@@ -990,10 +999,6 @@ test "a gate's name has to begin with an ASCII letter, and have no other punctua
   })
 }
 
-fn warning_lines(warnings: [Text]) -> Text {
-  warnings.map(warning => "visits: warning: {warning}\n").join("")
-}
-
 test "a run with restarts and crashes matches the model" (seed: u64) with scenarios {
   made = model.make_run(seed)
   with_tool(model.pockets_file, () => {
@@ -1061,9 +1066,6 @@ test "such a run matches the model with --only too" (seed: u64) with scenarios {
     }
   })
 }
-
-// The next tests run the program many times on each run, so they keep it short.
-fn short_run(seed: u64) -> List<model.Snapshot> { copy model.make_run(seed).frames.first_items(12) }
 
 fn check_restarts(frames: [model.Snapshot], options: Str) {
   unbroken = run_logs([model.plain_log(frames, 0, frames.size)], options)
@@ -1269,53 +1271,4 @@ test "a log that's cut anywhere gives its whole report, or says that something's
       expect outcome == whole or outcome.stderr != ""
     }
   })
-}
-
-test "the model's runs have every kind of visit" {
-  var rows = ""
-  for seed in 0..20 {
-    rows.add(model.expected_rows(model.make_run(u64(seed)).frames))
-  }
-
-  for mark in ["unfinished", "(unknown)", "(direct)", " > ", "3+north", ",A\n", ",\n"] {
-    expect rows.contains(mark)
-  }
-}
-
-test "the model's runs with a grace have every kind of absence" {
-  var marks = Set<Text>()
-  for seed in 0..20 {
-    frames = model.make_run(u64(seed)).frames
-    for visit in model.visits(frames, grace: 2) {
-      if visit.absences > 1 { marks.add("several") }
-      if visit.absences > visit.rattles { marks.add("no rattle") }
-      if visit.absences > 0 and visit.displaced_by is not none { marks.add("displaced later") }
-      if visit.route_out is none and visit.until < model.first_frame + frames.size {
-        marks.add("open at the end")
-      }
-    }
-  }
-
-  expect marks.keys().sorted() == ["displaced later", "no rattle", "open at the end", "several"]
-}
-
-test "the model's summaries have every kind of line" {
-  lines = List
-    .filled_by(50, seed => model.make_run(u64(seed)))
-    .flat_map(made => model_summary.expected_lines(made, 3) + made.warnings)
-  marks = [
-    "restarts replaced",
-    "whole visits",
-    "inside from the start",
-    "other routes",
-    " more",
-    "frames so far",
-    "replaces all of",
-    "keeps none of",
-    "has no change in",
-    "no `end` line",
-    "went on to frame",
-  ]
-
-  expect marks.filter(mark => not lines.any(line => line.contains(mark))) == []
 }

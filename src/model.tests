@@ -328,3 +328,29 @@ pub fn kind_warnings(frames: [Snapshot], grace: Int, only: [Text]) -> List<Text>
 pub fn expected_rows(frames: [Snapshot], grace: Int = 0, only: [Text] = []) -> Text {
   chosen_visits(frames, grace, only).map(visit => visit.row(grace)).join("")
 }
+
+test "the model's runs have every kind of visit" {
+  var rows = ""
+  for seed in 0..20 { rows.add(expected_rows(make_run(u64(seed)).frames)) }
+
+  for mark in ["unfinished", "(unknown)", "(direct)", " > ", "3+north", ",A\n", ",\n"] {
+    expect rows.contains(mark)
+  }
+}
+
+test "the model's runs with a grace have every kind of absence" {
+  var marks = Set<Text>()
+  for seed in 0..20 {
+    frames = make_run(u64(seed)).frames
+    for visit in visits(frames, grace: 2) {
+      if visit.absences > 1 { marks.add("several") }
+      if visit.absences > visit.rattles { marks.add("no rattle") }
+      if visit.absences > 0 and visit.displaced_by is not none { marks.add("displaced later") }
+      if visit.route_out is none and visit.until < first_frame + frames.size {
+        marks.add("open at the end")
+      }
+    }
+  }
+
+  expect marks.keys().sorted() == ["displaced later", "no rattle", "open at the end", "several"]
+}

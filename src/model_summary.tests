@@ -104,3 +104,24 @@ fn displacement_rows(visits: [Visit], top: Int) -> List<Text> {
   if more > 0 { rows.push("and {more} more") }
   rows
 }
+
+test "the model's summaries have every kind of line" {
+  lines = List
+    .filled_by(50, seed => model.make_run(u64(seed)))
+    .flat_map(made => expected_lines(made, 3) + made.warnings)
+  marks = [
+    "restarts replaced",
+    "whole visits",
+    "inside from the start",
+    "other routes",
+    " more",
+    "frames so far",
+    "replaces all of",
+    "keeps none of",
+    "has no change in",
+    "no `end` line",
+    "went on to frame",
+  ]
+
+  expect marks.filter(mark => not lines.any(line => line.contains(mark))) == []
+}
