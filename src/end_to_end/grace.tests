@@ -184,7 +184,7 @@ test "stopping a run early changes no departure, and lengthens no stay" (seed: u
 // The last is longer than any of the model's runs.
 const graces = [1, 2, 3, 7, 1_000_000]
 
-test "such a run matches the model with a grace too" (seed: u64) with scenarios {
+test "a drawn run matches the model with a grace" (seed: u64) with scenarios {
   made = model.make_run(seed)
   with_tool(model.pockets_file, () => {
     for grace in graces {
