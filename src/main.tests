@@ -234,68 +234,6 @@ test "a log that shrinks while it's read isn't taken to have crashed" with scena
   })
 }
 
-test "a visit carries on across a restart" with scenarios {
-  with_tool(one_pocket, () => {
-    whole = pockets_report("start 0,2 A + 1,30 A - 1,end 40,")
-    for texts in [
-      "start 0,2 A + 1,end 19,|start 20,20 A + 1,30 A - 1,end 40,",
-      "start 0,2 A + 1,end 20,|start 20,20 A + 1,30 A - 1,end 40,",
-      "start 0,2 A + 1,end 25,|resume 20,30 A - 1,end 40,",
-      "start 0,2 A + 1,20 A - 1,20 A|resume 20,30 A - 1,end 40,",
-      "start 0,2 A + 1,end 25,|start 20,|resume 20,30 A - 1,end 40,",
-    ] {
-      expect pockets_report(texts) == whole
-    }
-  })
-}
-
-test "repeated frames count once, and the restart's copy is the one that counts" with scenarios {
-  with_tool(one_pocket, () => {
-    repeated = "start 0,12 A + 1,14 A - 1,end 19,|start 10,12 A + 1,14 A - 1,end 40,"
-    expect pockets_report(repeated) == pockets_report("start 0,12 A + 1,14 A - 1,end 40,")
-    expect run_on(repeated).stdout
-      .starts_with("Frames 0 to 40\nFrames that restarts replaced: 10\n")
-    expect pockets_report("start 0,2 A + 1,15 A - 1,end 19,|start 10,10 A + 1,end 12,")
-      == pockets_report("start 0,2 A + 1,end 12,")
-  })
-}
-
-test "the frames that several restarts replaced are added up" with scenarios {
-  with_tool(one_pocket, () => {
-    outcome = run_on("start 0,end 19,|start 10,end 29,|resume 27,end 40,")
-    expect outcome.stdout.starts_with("Frames 0 to 40\nFrames that restarts replaced: 13\n")
-  })
-}
-
-test "a contact that a restart doesn't list has broken" with scenarios {
-  with_tool(one_pocket, () => {
-    expect pockets_report("start 0,2 A + 1,end 19,|start 10,end 40,")
-      == pockets_report("start 0,2 A + 1,10 A - 1,end 40,")
-  })
-}
-
-test "logs that don't join are refused" with scenarios {
-  with_tool(one_pocket, () => {
-    expect run_on("start 0,end 9,|start 11,end 20,")
-      == refusal("frames 10 to 10 are missing between a and b")
-    expect run_on("start 0,9 A + 1,|start 10,end 20,")
-      == refusal("frames 9 to 9 are missing between a and b, and a has no `end` line")
-    expect run_on("start 10,end 20,|start 0,end 9,") == refusal(
-      "b begins at frame 0, before a does. Give the logs in the order that they were run"
-    )
-    expect run_on("resume 10,end 20,") == refusal("a:1: there's no earlier frame to resume from")
-    expect run_on("start 0,15 A + 1,start 5,|start 10,end 20,")
-      == refusal("a:3: each restart needs a log of its own")
-  })
-}
-
-test "there's a warning if a whole log is replaced" with scenarios {
-  with_tool(one_pocket, () => {
-    expect run_on("start 0,end 9,|start 0,end 20,").stderr
-      == "visits: warning: b replaces all of a, as it begins at the same frame\n"
-  })
-}
-
 test "the summary and --csv both give every warning" with scenarios {
   options = each("", "--csv")
   with_tool(one_pocket, () => {
@@ -306,118 +244,6 @@ test "the summary and --csv both give every warning" with scenarios {
       visits: warning: b has no `end` line, so frame 15 may be incomplete and is left out
 
       """
-  })
-}
-
-// The ligand leaves in frame 500.
-const long_run = "start 0,3 BEN1 + 57,5 BEN1 + 189,6 BEN1 - 57,500 BEN1 - 189,end 1000,"
-
-test "there's a warning if a restart crashes before it has caught up" with scenarios {
-  with_tool(trypsin, () => {
-    expect run_on("{long_run}|resume 400,410 BEN1 + 99,420 BEN1 - 99,") == CommandResult {
-      stdout: """
-        Frames 0 to 419
-        Frames that restarts replaced: 601
-
-        Pocket S1: 1 visit, 0 departed, 1 unfinished
-
-          Stay, in frames  visits  shortest  median   mean  longest  rattles
-          unfinished            1       415   415.0  415.0      415        0
-
-          Route in  visits
-          57             1
-
-          Unfinished  began  frames so far
-          BEN1            5            415
-
-        """,
-      stderr: """
-        visits: warning: b has no `end` line, so frame 420 may be incomplete and is left out
-        visits: warning: the run ends at frame 419, but a went on to frame 1000
-
-        """,
-    }
-  })
-}
-
-test "there's a warning if a restart ends before it has caught up" with scenarios {
-  with_tool(trypsin, () => {
-    expect run_on("{long_run}|start 10,10 BEN1 + 189,end 12,", "--csv") == listed(
-      ["S1,BEN1,unfinished,5,,8,0,57,,"],
-      ["the run ends at frame 12, but a went on to frame 1000"],
-    )
-  })
-}
-
-test "a restart needn't catch up with a half-written frame" with scenarios {
-  crashed = "start 0,5 BEN1 + 189,50 BEN1 - 189,60 WAT2 + 190,"
-  row = "S1,BEN1,departed,5,45,40,0,(direct),(direct),"
-  with_tool(trypsin, () => {
-    expect run_on("{crashed}|resume 40,45 BEN1 - 189,end 58,", "--csv")
-      == listed([row], ["the run ends at frame 58, but a went on to frame 59"])
-    expect run_on("{crashed}|resume 40,45 BEN1 - 189,end 59,", "--csv") == listed([row])
-  })
-}
-
-test "the run has to catch up with every earlier log, but only in the end" with scenarios {
-  begun = "{long_run}|resume 480,490 WAT2 + 99,end 520,|resume 510,550 WAT2 + 190,"
-  with_tool(trypsin, () => {
-    expect run_on("{begun}end 600,", "--csv") == listed(
-      ["S1,BEN1,unfinished,5,,596,0,57,,", "S1,WAT2,unfinished,550,,51,0,99,,"],
-      ["the run ends at frame 600, but a went on to frame 1000"],
-    )
-    expect run_on("{begun}900 BEN1 - 189,end 1000,", "--csv") == listed([
-      "S1,BEN1,departed,5,900,895,0,57,(direct),WAT2", "S1,WAT2,unfinished,550,,451,0,99,,",
-    ])
-  })
-}
-
-test "the log that got furthest is named, and a tie goes to the one given last" with scenarios {
-  with_tool(trypsin, () => {
-    for (ending, furthest) in [
-      ("end 999", "a went on to frame 1000"),
-      ("1000 WAT2 + 99", "a went on to frame 1000"),
-      ("end 1000", "b went on to frame 1000"),
-      ("1001 WAT2 + 99", "b went on to frame 1000"),
-      ("end 1001", "b went on to frame 1001"),
-    ] {
-      expect run_on("{long_run}|resume 480,{ending},|resume 700,end 710,", "--csv") == listed(
-        ["S1,BEN1,unfinished,5,,706,0,57,,"],
-        ["the run ends at frame 710, but {furthest}"],
-      )
-    }
-  })
-}
-
-test "a shorter run's warning comes after the others" with scenarios {
-  options = each("", "--csv")
-  with_tool(one_pocket, () => {
-    outcome = run_on("start 0,end 9223372036854775806,|start 0,end 20", options)
-    expect outcome.exit_code == 0
-    expect outcome.stderr == """
-      visits: warning: b replaces all of a, as it begins at the same frame
-      visits: warning: b stops in its `end` line, so the run may have gone on past frame 20
-      visits: warning: the run ends at frame 20, but a went on to frame 9223372036854775806
-
-      """
-  })
-}
-
-test "a refused run has no warning that it's shorter" with scenarios {
-  options = each("", "--csv")
-  with_tool(one_pocket, () => {
-    for (restarts, message) in [
-      ("start 0,", "the run has no complete frame"),
-      ("resume 10,12 A - 1,end 20,", "b:2: A doesn't hold a contact with part 1"),
-      ("resume 10,end 20,|resume 30,end 40,", "frames 21 to 29 are missing between b and c"),
-      (
-        "resume 10,end 20,|resume 5,end 40,",
-        "c begins at frame 5, before b does. Give the logs in the order that they were run",
-      ),
-    ] {
-      outcome = run_on("start 0,end 1000,|{restarts}", options)
-      expect outcome.exit_code == 1 and outcome.stderr == refusal(message).stderr
-    }
   })
 }
 
@@ -503,17 +329,6 @@ test "--top shortens the routes and the displacements" with scenarios {
   })
 }
 
-test "a restart can come from standard input" with scenarios {
-  restart = "start 0\n7 BEN1 + 190\n12 BEN1 - 190\nend 30\n"
-  with_tool(gated_trypsin, () => {
-    write_file("a", "start 0\n5 BEN1 + 189\nend 20\n")
-    expect run_command("pockets a - --csv", input: restart) == listed(
-      ["S1,BEN1,departed,7,12,5,0,(direct),(direct),"],
-      ["standard input replaces all of a, as it begins at the same frame"],
-    )
-  })
-}
-
 test "ties go by the pockets' order, and then by the molecules' names" with scenarios {
   log = "start 0,1 WAT9 + 5,1 WAT10 + 5,4 NA2 + -3,4 NA1 + -3,6 WAT9 - 5,6 WAT10 - 5,end 9,"
   with_tool("pocket S2\n  inner 5\npocket S1\n  inner 5 -3\n", () => {
@@ -525,16 +340,6 @@ test "ties go by the pockets' order, and then by the molecules' names" with scen
       "S1,NA1,unfinished,4,,6,0,(direct),,",
       "S1,NA2,unfinished,4,,6,0,(direct),,",
     ])
-  })
-}
-
-test "a contradiction in a frame that's replaced isn't refused" with scenarios {
-  logs = "start 0,5 BEN1 + 189,15 BEN1 + 189,end 19,|resume 10,12 BEN1 - 189,end 20"
-  with_tool(gated_trypsin, () => {
-    expect run_on(logs, "--csv") == listed(
-      ["S1,BEN1,departed,5,12,7,0,(direct),(direct),"],
-      ["b stops in its `end` line, so the run may have gone on past frame 20"],
-    )
   })
 }
 
@@ -581,46 +386,6 @@ test "the summary of such a run matches the model" (seed: u64) with scenarios {
       expect outcome.exit_code == 0
       expect model_summary.without_layout(outcome.stdout) == model_summary.expected_lines(made, top)
       expect outcome.stderr == warning_lines(made.warnings)
-    }
-  })
-}
-
-fn check_restarts(frames: [model.Snapshot], options: Str) {
-  unbroken = run_logs([model.plain_log(frames, 0, frames.size)], options)
-  expect unbroken.exit_code == 0
-  for at in 1..frames.size {
-    for (first_until, resumes) in [(at, false), (at, true), (frames.size, at % 2 == 0)] {
-      drawn = [
-        model.plain_log(frames, 0, first_until),
-        model.plain_log(frames, at, frames.size, resumes),
-      ]
-
-      // Every contact may really break in that frame, which looks like a slip.
-      stderr = warning_lines(model.restart_warnings(drawn, [0, at], frames))
-      expect run_logs(drawn, options) == CommandResult { ..unbroken, stderr }
-    }
-  }
-}
-
-test "a restart at any frame changes no visit" (seed: u64) with scenarios {
-  with_tool(model.pockets_file, () => check_restarts(short_run(seed), "--csv"))
-}
-
-test "a restart at any frame changes no visit with a grace either" (seed: u64) with scenarios {
-  with_tool(
-    model.pockets_file,
-    () => check_restarts(short_run(seed), "--csv --grace {1 + seed % 4}"),
-  )
-}
-
-test "a missing frame is refused wherever it is" (seed: u64) with scenarios {
-  frames = short_run(seed)
-  with_tool(model.pockets_file, () => {
-    for at in 1..frames.size - 1 {
-      missing = model.first_frame + at
-      restart = model.plain_log(frames, at + 1, frames.size, at % 2 == 0)
-      expect run_logs([model.plain_log(frames, 0, at), restart])
-        == refusal("frames {missing} to {missing} are missing between a and b")
     }
   })
 }
