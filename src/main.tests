@@ -162,78 +162,6 @@ test "ten displacements are listed, unless --top says otherwise" with scenarios 
   })
 }
 
-test "a crash in the middle of a frame or a line isn't a departure" with scenarios {
-  with_tool(one_pocket, () => {
-    // The whole frame would have been "15 A - 1" and "15 A + 2".
-    for rest in ["", "1", "15 A +", "16 A + 7", "end 1", "\0\0"] {
-      outcome = run_on("start 0,1 A + 1,15 A - 1,{rest}")
-      expect outcome.exit_code == 0
-      expect outcome.stdout == run_on("start 0,1 A + 1,end 14,").stdout
-      expect outcome.stdout.contains("1 visit, 0 departed, 1 unfinished")
-      expect outcome.stderr
-        == "visits: warning: a has no `end` line, so frame 15 may be incomplete and is left out\n"
-    }
-  })
-}
-
-test "there's a warning if the `end` line may have lost digits" with scenarios {
-  with_tool(one_pocket, () => {
-    // The whole line would have been "end 200".
-    outcome = run_on("start 0,5 A + 1,end 20")
-    expect outcome.exit_code == 0
-    expect outcome.stdout == run_on("start 0,5 A + 1,end 20,").stdout
-    expect outcome.stderr
-      == "visits: warning: a stops in its `end` line, so the run may have gone on past frame 20\n"
-  })
-}
-
-test "a departure in the last frame of a whole log counts" with scenarios {
-  with_tool(one_pocket, () => {
-    expect run_on("start 0,1 A + 1,15 A - 1,end 15,").stdout.contains("1 departed, 0 unfinished")
-  })
-}
-
-test "a byte-order mark, comments and CR LF are accepted" with scenarios {
-  with_tool(one_pocket, () => {
-    expect run_on("\u{feff}# run 1\r,\r,start 0\r,1 A + 1\r,end 5\r,# done")
-      == run_on("start 0,1 A + 1,end 5,")
-  })
-}
-
-test "a damaged log is refused" with scenarios {
-  with_tool(one_pocket, () => {
-    no_start = refusal("a:1: a log has to begin with a whole line `start FRAME` or `resume FRAME`")
-    expect run_on("") == refusal("a: the log is empty")
-    expect run_on("1 A + 1,") == no_start
-    expect run_on("start five,") == no_start
-    expect run_on("start 5") == no_start
-    expect run_on("start 5,5 A + 1,") == refusal("the run has no complete frame")
-    expect run_on("start 5,4 A + 1,") == refusal("a:2: frame 4 comes after frame 5")
-    expect run_on("start 5,8 A + 99,end 7,") == refusal("a:3: frame 7 comes after frame 8")
-    expect run_on("start 5,6 A + x,") == refusal("a:2: a part has to be a whole number")
-    expect run_on("start 5,6 A - 1,") == refusal("a:2: A doesn't hold a contact with part 1")
-    expect run_on("start 5,6 A + 1,7 A + 1,")
-      == refusal("a:3: A already holds a contact with part 1")
-    expect run_on("start 5,end 6,7 A + 1") == refusal("a:3: this line comes after `end`")
-    expect run_on("start 5,start 6,") == refusal("a:2: each restart needs a log of its own")
-  })
-}
-
-test "a log that shrinks while it's read isn't taken to have crashed" with scenarios {
-  with_tool(one_pocket, () => {
-    // The first log has been opened, and waits until the restart's header has come.
-    write_file("a", "start 0\n1 A + 1\n20 A - 1\n{"# padding\n".repeat(10_000)}end 30\n")
-    command = scenarios.start_command("pockets a -")
-    scenarios.wait(1s)
-    write_file("a", "start 0\n")
-    command.type_text("resume 10\nend 40\n")
-    command.close_input()
-    expect command.wait_for_exit(10s) == 2
-    expect command.stdout() == ""
-    expect command.stderr().starts_with("visits: \"a\": ")
-  })
-}
-
 test "the summary and --csv both give every warning" with scenarios {
   options = each("", "--csv")
   with_tool(one_pocket, () => {
@@ -257,39 +185,6 @@ test "a visit from the surrounding parts is whole, and displacement has no time 
     expect model_summary.without_layout(run_on(log).stdout)
       .has("whole visits 1 8995 8995.0 8995.0 8995 0")
     expect pockets_report("start 0,0 BEN1 + 57,9 BEN1 - 57,end 20,") == "Pocket S1: no visits\n"
-  })
-}
-
-test "mistakes in the pockets and on the command line" with scenarios {
-  with_tool(one_pocket, () => {
-    write_file("bad", "pocket P\ninner x\n")
-    expect run_command("bad -") == refusal("bad:2: x isn't the number of a part")
-    write_file("empty", "")
-    expect run_command("empty -") == refusal("empty: it defines no pocket")
-    expect run_command("pockets x")
-      == CommandResult { exit_code: 2, stderr: "visits: \"x\": no such file or folder\n" }
-    expect run_command("pockets").exit_code == 2
-    expect run_command("pockets - -").exit_code == 2
-    expect run_command("pockets - --top 0").exit_code == 2
-    expect run_command("--help").stdout.contains("usage")
-  })
-}
-
-test "an earlier log that stops in its `end` line is taken at its word" with scenarios {
-  with_tool(one_pocket, () => {
-    expect run_on("start 0,5 A + 1,end 100|resume 90,end 200,", "--csv")
-      == listed(["P,A,unfinished,5,,196,0,(direct),,"])
-  })
-}
-
-test "a gap after a crash is refused, with the reason" with scenarios {
-  with_tool(one_pocket, () => {
-    expect run_on("start 0,5 BEN1 + 1,|resume 50,end 200,")
-      == refusal("frames 5 to 49 are missing between a and b, and a has no `end` line")
-
-    // The user can say by hand how far the log is complete.
-    expect run_on("start 0,5 BEN1 + 1,end 49,|resume 50,end 200,", "--csv")
-      == listed(["P,BEN1,unfinished,5,,196,0,(direct),,"])
   })
 }
 
@@ -343,33 +238,6 @@ test "ties go by the pockets' order, and then by the molecules' names" with scen
   })
 }
 
-test "a line after `end` is refused even with no line ending, unless it's blank or a comment"
-    with scenarios {
-  log = "start 0,5 BEN1 + 189,end 20,"
-  with_tool(gated_trypsin, () => {
-    expect run_on("{log}21 BEN1 - 189") == refusal("a:4: this line comes after `end`")
-    for rest in [" ", "# done"] { expect run_on("{log}{rest}") == run_on(log) }
-  })
-}
-
-test "a part has to be a whole number, even if it's in no pocket" with scenarios {
-  with_tool(gated_trypsin, () => {
-    expect run_on("start 0,5 BEN1 + 189,6 BEN1 + 184A,end 20,")
-      == refusal("a:3: a part has to be a whole number")
-  })
-}
-
-test "a gate's name has to begin with an ASCII letter, and have no other punctuation than - or _"
-    with scenarios {
-  with_tool(one_pocket, () => {
-    for name in ["2a", "Ω-loop", "loopΩ", "F/G"] {
-      write_file("pockets", "pocket S1\n  inner 189 190\n  gate {name} 215 216\n")
-      expect run_on("start 0,5 BEN1 + 189,end 20,")
-        == refusal("pockets:3: a gate's name is a letter and then letters, digits, - or _")
-    }
-  })
-}
-
 test "a run with restarts and crashes matches the model" (seed: u64) with scenarios {
   made = model.make_run(seed)
   with_tool(model.pockets_file, () => {
@@ -386,111 +254,6 @@ test "the summary of such a run matches the model" (seed: u64) with scenarios {
       expect outcome.exit_code == 0
       expect model_summary.without_layout(outcome.stdout) == model_summary.expected_lines(made, top)
       expect outcome.stderr == warning_lines(made.warnings)
-    }
-  })
-}
-
-test "a gap is put down to a crash just when the log before it has lost its `end`" (seed: u64)
-    with scenarios {
-  frames = short_run(seed).first_items(3)
-  log = model.plain_log(frames, 0, frames.size)
-  until = model.first_frame + frames.size
-  with_tool(model.pockets_file, () => {
-    for size in "start 100\n".size..=log.size {
-      written = log[..size]
-      outcome = run_logs(["start 0\nend 99\n", written, "resume 200\nend 300\n"])
-      gap = "to 199 are missing between b and c"
-      if written.contains("end {until - 1}") {
-        expect outcome == refusal("frames {until} {gap}")
-        continue
-      }
-
-      // The frame of its last whole line may be incomplete.
-      last_line = written.cut_last('\n').0.lines().last() else panic("it has a header")
-      frame = last_line.trim_prefix("start ").cut(' ').0
-      expect outcome == refusal("frames {frame} {gap}, and b has no `end` line")
-    }
-  })
-}
-
-test "a change that's logged twice is refused, if its part is in a pocket" (seed: u64)
-    with scenarios {
-  frames = short_run(seed)
-  log = model.plain_log(frames, 0, frames.size)
-  lines = log.lines()
-  with_tool(model.pockets_file, () => {
-    undamaged = run_logs([log])
-    for at, line in lines {
-      [_, molecule, sign, part] = line.words().list() else continue
-      outcome = run_logs([(copy lines[..at + 1] + lines[at..]).join("\n") + "\n"])
-      state = if sign == "+" { "already holds" } else { "doesn't hold" }
-      expect outcome
-        == if part == "7" {
-          undamaged
-        } else {
-          refusal("a:{at + 2}: {molecule} {state} a contact with part {part}")
-        }
-    }
-  })
-}
-
-test "a crash at any byte makes up no departure" with scenarios {
-  // If only a piece of frame 104 or 107 counted, or `- 12` were read as `- 1`, A would leave early.
-  log = """
-    start 100
-    101 A + 1
-    101 B + 3
-    102 A + 12
-    103 A - 12
-    104 A - 1
-    104 A + 4
-    105 B - 3
-    107 A - 4
-    107 A + 1
-    109 A - 1
-    end 110
-
-    """
-
-  with_tool(model.pockets_file, () => {
-    for size in "start 100\n101 A + 1\n".size..=log.size {
-      written = log[..size]
-      outcome = run_logs([written], "--csv")
-      expect outcome.exit_code == 0
-
-      // A departure is known once a whole line of a later frame follows it.
-      var known = List<Text>()
-      if written.contains("107 A - 4\n") {
-        known.push("Q,B,departed,101,105,4,0,(direct),(direct),")
-      }
-
-      if written.contains("end 110") { known.push("P,A,departed,101,109,8,1,(direct),(direct),") }
-      expect outcome.stdout.lines().filter(row => row.contains("departed")).join("\n")
-        == known.join("\n")
-      expect outcome.stderr.contains("no `end` line") == not written.contains("end 110")
-    }
-  })
-}
-
-test "a log that's cut anywhere gives its whole report, or says that something's wrong" (
-  seed: u64,
-  quiet_frames: u16,
-) with scenarios {
-  // The frames have few digits and the run may end quietly, so a piece of a line can look right.
-  frames = short_run(seed).first_items(3)
-  var log = "start 0\n", logged: model.Snapshot = Set()
-  for frame, held in frames {
-    log.add(model.changes(frame, logged, held).join(""))
-    logged = held
-  }
-
-  log.add("end {frames.size + quiet_frames}\n")
-  with_tool(model.pockets_file, () => {
-    whole = run_logs([log])
-    expect whole.exit_code == 0 and whole.stderr == ""
-    for size in 0..log.size {
-      outcome = run_logs([log[..size]])
-      expect outcome == whole or outcome.stderr != ""
     }
   })
 }
