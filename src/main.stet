@@ -1,11 +1,11 @@
 import cli
 import io
 import system
-import ./coverage { Coverage }
 import ./definitions
 import ./listing
 import ./logs { BadInput }
 import ./pocket { Pocket }
+import ./report { Report }
 import ./selection { Kind, Selection }
 import ./summary { Summary, Top }
 import ./track { Grace }
@@ -40,64 +40,6 @@ fn read_pockets(file: cli.File) -> List<Pocket> {
   }
 }
 
-fn report_text(
-  coverage: Coverage,
-  grace: Grace,
-  chosen: Selection,
-  summaries: Map<Text, Summary>,
-) -> Text {
-  var text = "Frames {coverage.first} to {coverage.until - 1}\n"
-  if coverage.replaced_frames > 0 {
-    text.add("Frames that restarts replaced: {coverage.replaced_frames}\n")
-  }
-
-  if grace > 0 { text.add("Grace, in frames: {grace}\n") }
-  if not chosen.kinds.is_empty() { text.add("Only: {chosen.kinds.join(" ")}\n") }
-  for name, of_pocket in summaries { text.add("\nPocket {name}: {of_pocket.text()}") }
-  text
-}
-
-// `unseen` has the chosen kinds that no reported visit was of.
-fn warn(unseen: [Kind], coverage: Coverage) {
-  warnings = unseen.map(kind => "no molecule of kind {kind} visited a pocket") + coverage.warnings
-  for warning in warnings { Log.line("visits: warning: {system.unquoted_line(warning)}") }
-}
-
-fn print_summary(pockets: [Pocket], options: Options, chosen: Selection) {
-  var summaries = Map.of(pockets, each => (each.name, Summary(options.top, options.grace)))
-  var unseen = copy chosen.kinds
-  coverage = logs.read_run(pockets, options.logs, options.grace, visit => {
-    claim Summary.add.calls.size == Int(selection.is_wanted(visit.molecule, chosen.kinds))
-    claim chosen.has_tallied(visit.molecule, old unseen, unseen)
-
-    if chosen.chooses(visit.molecule) {
-      summaries[visit.pocket].add(visit)
-      selection.cross_off(edit unseen, visit.molecule)
-    }
-  })
-
-  io.write_stdout(report_text(coverage, options.grace, chosen, summaries))
-  warn(unseen, coverage)
-}
-
-fn print_listing(pockets: [Pocket], options: Options, chosen: Selection) {
-  io.with_stdout(add => {
-    add(listing.heading(options.grace))
-    var unseen = copy chosen.kinds
-    coverage = logs.read_run(pockets, options.logs, options.grace, visit => {
-      claim listing.row.calls.size == Int(selection.is_wanted(visit.molecule, chosen.kinds))
-      claim if succeeds { chosen.has_tallied(visit.molecule, old unseen, unseen) }
-
-      if chosen.chooses(visit.molecule) {
-        add(listing.row(visit, options.grace))
-        selection.cross_off(edit unseen, visit.molecule)
-      }
-    })
-
-    warn(unseen, coverage)
-  })
-}
-
 // The molecules that aren't chosen are followed too, since they can displace those that are.
 fn run(options: Options) {
   // No other molecule's visit reaches the summary or the CSV.
@@ -105,12 +47,34 @@ fn run(options: Options) {
   claim before listing.row(visit, _) { selection.is_wanted(visit.molecule, options.only) }
 
   pockets = read_pockets(options.pockets)
-  chosen = Selection(options.only)
-  if options.csv {
-    print_listing(pockets, options, chosen)
+  var chosen = Selection(options.only)
+  var report: Report = if options.csv {
+    :listing
   } else {
-    print_summary(pockets, options, chosen)
+    Report.of_summaries(pockets, options.top, options.grace)
   }
+
+  io.with_stdout(print => {
+    report.begin(options.grace, print)
+    coverage = logs.read_run(pockets, options.logs, options.grace, visit => {
+      // A chosen molecule's visit is taken once, and marks just its own kinds as seen.
+      claim Summary.add.calls.size
+        == Int(report is :summaries(_) and selection.is_wanted(visit.molecule, chosen.kinds))
+      claim listing.row.calls.size
+        == Int(report is :listing and selection.is_wanted(visit.molecule, chosen.kinds))
+      claim if succeeds { chosen.has_marked_seen(old chosen, visit.molecule) }
+
+      if chosen.chooses(visit.molecule) {
+        report.add(visit, options.grace, print)
+        chosen.mark_seen(visit.molecule)
+      }
+    })
+
+    report.finish(coverage, options.grace, chosen.kinds)
+    for warning in chosen.warnings() + coverage.warnings {
+      Log.line("visits: warning: {system.unquoted_line(warning)}")
+    }
+  })
 }
 
 fn main() -> u8 {

@@ -5,8 +5,11 @@ pub type Kind = Text
   where not it.is_empty(), "can't be empty",
     not it.has(' ') and not it.has('\t'), "can't have a space or a tab in it"
 
-// It has each kind once, in the order first given. With none, it chooses every molecule.
-pub type Selection { pub readonly kinds: List<Kind> }
+pub type Selection {
+  // Each is here once, in the order first given. With none, every molecule is chosen.
+  pub readonly kinds: List<Kind>,
+  unseen: List<Kind>,  // Those that no reported visit has been of so far, in the same order.
+}
 
 // Says that the name is the kind, followed by nothing but digits.
 spec fn is_named_for(name: [u8], kind: [u8]) -> Bool {
@@ -20,11 +23,11 @@ pub spec fn is_wanted(molecule: Str, kinds: [Kind]) -> Bool {
   kinds.is_empty() or any kind in kinds { is_named_for(molecule.bytes, kind.bytes) }
 }
 
-// Says that a visit has crossed off just its molecule's kinds, or none if that isn't chosen.
-pub spec fn Selection.has_tallied(self, molecule: Str, before: [Kind], after: [Kind]) -> Bool {
-  if not is_wanted(molecule, @kinds) { return after == before }
-  every kind: Kind {
-    after.has(kind) == (before.has(kind) and not is_named_for(molecule.bytes, kind.bytes))
+// Says that a visit has marked just its molecule's kinds as seen, or none if that isn't chosen.
+pub spec fn Selection.has_marked_seen(self, before: Selection, molecule: Str) -> Bool {
+  if not is_wanted(molecule, before.kinds) { return self == before }
+  @kinds == before.kinds and every kind: Kind {
+    @unseen.has(kind) == (before.unseen.has(kind) and not is_named_for(molecule.bytes, kind.bytes))
   }
 }
 
@@ -34,7 +37,8 @@ pub fn Selection.new(kinds: [Kind]) -> Selection {
     is_wanted(molecule, result.kinds) == is_wanted(molecule, kinds)
   }
 
-  Selection { kinds: Set.of(kinds).keys() }
+  distinct = Set.of(kinds).keys()
+  Selection { kinds: distinct, unseen: distinct }
 }
 
 pub fn Selection.chooses(self, molecule: Str) -> Bool {
@@ -43,9 +47,13 @@ pub fn Selection.chooses(self, molecule: Str) -> Bool {
   @kinds.is_empty() or @kinds.any(kind => is_of_kind(molecule, kind))
 }
 
-// Removes each kind that the molecule is of. The others keep their order.
-pub fn cross_off(edit kinds: List<Kind>, molecule: Str) {
-  kinds.retain(kind => not is_of_kind(molecule, kind))
+// Call it for each visit that's reported.
+pub fn Selection.mark_seen(edit self, molecule: Str) {
+  @unseen.retain(kind => not is_of_kind(molecule, kind))
+}
+
+pub fn Selection.warnings(self) -> List<Text> {
+  @unseen.map(kind => "no molecule of kind {kind} visited a pocket")
 }
 
 fn is_of_kind(molecule: Str, kind: Str) -> Bool {

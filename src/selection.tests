@@ -26,3 +26,10 @@ test "with no kinds, every molecule is chosen" (molecule: Text) {
 test "each kind is kept once, in the order first given" {
   expect Selection(["NA", "BEN", "NA", "na", "BEN"]).kinds == ["NA", "BEN", "na"]
 }
+
+test "just the kinds that are still unseen get a warning, in the order first given" {
+  var chosen = Selection(["K", "NA1", "BEN", "NA"])
+  chosen.mark_seen("NA12")
+  expect chosen.warnings()
+    == ["no molecule of kind K visited a pocket", "no molecule of kind BEN visited a pocket"]
+}

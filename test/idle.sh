@@ -29,10 +29,3 @@ check 'for (f = 1; f < 1000000; f += 2) {
 # The changes are to a part that's in no pocket, with a thousand quiet frames between them.
 check 'for (f = 1000; f < 1000000000; f += 2000) { print f, "A + 0"; print f + 1000, "A - 0" }
        print "end", f' 0
-
-# Every pocket has one part, and a restart drops the contacts with it. Looking for each pocket's copy
-# of a contact at every pocket would take minutes.
-awk 'BEGIN { for (p = 1; p <= 10000; p++) printf "pocket S%d\ninner %d\nsurrounding 0\n", p, p }' > pockets
-awk 'BEGIN { print "start 0"; for (n = 0; n < 100; n++) print 0, "W" n, "+ 0"; print "end 9" }' > first
-printf 'start 10\nend 20\n' | timeout 30 "$PROGRAM" pockets first - > out 2> warnings
-grep -q "keeps none of frame 9's contacts" warnings

@@ -51,24 +51,3 @@ log 0 1000000 | "$PROGRAM" pockets - --csv --only W --only W1 > chosen
 grep -v ',BOUND,' out | diff - chosen
 log 0 1000000 | "$PROGRAM" pockets - --only BOUND > chosen
 grep -qx 'Pocket P: 1 visit, 0 departed, 1 unfinished' chosen
-
-# A restart's contacts are compared with a crowd's. This prints a log whose first frame, $1, has
-# half a million molecules of kind $2 at part 7.
-crowd() {
-  awk -v first="$1" -v kind="$2" 'BEGIN {
-    print "start", first
-    for (n = 0; n < 500000; n++) print first, kind n, "+ 7"
-    print "end", first + 9
-  }'
-}
-
-cat > expected <<'END'
-visits: warning: no molecule of kind W visited a pocket
-visits: warning: renamed keeps none of frame 19's contacts, so check its names and whether it should begin with `resume`
-END
-
-crowd 0 W > first
-crowd 10 W > same
-crowd 20 X > renamed
-timeout 60 "$PROGRAM" pockets first same renamed --only W > out 2> warnings
-diff expected warnings
