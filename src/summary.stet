@@ -9,13 +9,13 @@ pub type Top = Int where it >= 1, "has to be at least 1"
 
 // Only a whole visit's length is known. The others were at least as long as what was seen of them,
 // so they're kept apart.
-table Kind   | title: Str {
-  whole      | "whole visits"
-  from_start | "inside from the start"
-  unfinished | "unfinished"
+table StayRow | title: Str {
+  whole       | "whole visits"
+  from_start  | "inside from the start"
+  unfinished  | "unfinished"
 }
 
-fn kind_of(visit: Visit) -> Kind {
+fn row_of(visit: Visit) -> StayRow {
   // Nothing that's unfinished is counted among the departures.
   claim (result is :unfinished) == (visit.ending is :unfinished)
 
@@ -30,7 +30,7 @@ data Displacement { frame: Frame, newcomer: Text, displaced: Text }
 pub type Summary {
   top: Top,
   grace: Grace,
-  stays: Map<Kind, Stays> = Map(),
+  stays: Map<StayRow, Stays> = Map(),
   routes_in: Map<Text, Int> = Map(),
   routes_out: Map<Text, Int> = Map(),
   displacements: Int = 0,
@@ -40,8 +40,8 @@ pub type Summary {
 
 pub fn Summary.new(top: Top, grace: Grace) -> Summary { Summary { top, grace } }
 
-spec fn Summary.count_of(self, kind: Kind) -> Int {
-  if @stays.get(kind) is some(stays) { stays.lengths.counted() } else { 0 }
+spec fn Summary.count_of(self, row: StayRow) -> Int {
+  if @stays.get(row) is some(stays) { stays.lengths.counted() } else { 0 }
 }
 
 pub fn Summary.add(edit self, visit: Visit) {
@@ -57,11 +57,11 @@ pub fn Summary.add(edit self, visit: Visit) {
   }
 
   // Its length is counted once, in one row.
-  claim every kind: Kind {
-    @count_of(kind) == (old self).count_of(kind) + Int(kind == kind_of(visit))
+  claim every row: StayRow {
+    @count_of(row) == (old self).count_of(row) + Int(row == row_of(visit))
   }
 
-  edit stays = @stays.get_or_insert(kind_of(visit), Stays {})
+  edit stays = @stays.get_or_insert(row_of(visit), Stays {})
   stays.lengths.add(visit.frames())
   stays.rattles += visit.stay.rattles
   stays.absences += visit.stay.absences
@@ -101,11 +101,11 @@ pub fn Summary.text(self) -> Text {
 }
 
 fn Summary.stays_section(self) -> Text {
-  rows = Kind.all.filter_map(kind => {
-    stays = try @stays.get(kind)
+  rows = StayRow.all.filter_map(row => {
+    stays = try @stays.get(row)
     found = try stays.lengths.statistics()
-    var row: List<Text> = [
-      kind.title,
+    var cells: List<Text> = [
+      row.title,
       "{stays.lengths.count()}",
       "{found.shortest}",
       found.median,
@@ -114,8 +114,8 @@ fn Summary.stays_section(self) -> Text {
       "{stays.rattles}",
     ]
 
-    if @grace > 0 { row.push("{stays.absences}") }
-    row
+    if @grace > 0 { cells.push("{stays.absences}") }
+    cells
   })
 
   var heading: List<Text> = [
