@@ -1,7 +1,7 @@
 // Writes each visit as a row of CSV.
 import csv
-import ./occupancy { Visit }
 import ./track { Grace }
+import ./visit { Visit }
 
 pub fn heading(grace: Grace) -> Text {
   columns = "pocket,molecule,status,began,left,frames,rattles,route_in,route_out,displaced_by"

@@ -5,11 +5,11 @@ import streams
 import system
 import ./coverage { Coverage }
 import ./log_line { Header }
-import ./occupancy { Visit }
 import ./pocket { Pocket }
 import ./segment { Mistake, Segment, read_header }
 import ./survey { Survey }
 import ./track { Frame, Grace }
+import ./visit { Visit }
 
 // The input can't be trusted to give a right answer. The message says where and why.
 pub data BadInput { message: Text }

@@ -1,19 +1,7 @@
 // Follows all the molecules at one pocket, a frame at a time, and reports their visits.
 import ./absences { Absence, Absences }
-import ./route { Route }
 import ./track { Frame, Grace, Place, Span, Stay, Track }
-
-pub type Ending = departed(exit: Route, displaced_by: Text?) | unfinished
-
-pub data Visit {
-  pocket: Text,
-  molecule: Text,
-  stay: Stay,
-  until: Frame,  // The frame after its last one with a contact.
-  ending: Ending,
-}
-
-pub fn Visit.frames(self) -> Int { @until - @stay.began }
+import ./visit { Visit }
 
 // A molecule that's been away for longer than the grace is forgotten, so memory doesn't grow with
 // the length of the run.

@@ -2,11 +2,11 @@
 import io
 import ./coverage { Coverage }
 import ./listing
-import ./occupancy { Visit }
 import ./pocket { Pocket }
 import ./selection { Kind }
 import ./summary { Summary, Top }
 import ./track { Grace }
+import ./visit { Visit }
 
 pub type Report =
   | summaries(Map<Text, Summary>)  // By the pocket's name. They're printed once the run is read.

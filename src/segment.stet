@@ -2,10 +2,10 @@
 part restart_proof
 
 import ./log_line { Change, Header }
-import ./occupancy { Visit }
 import ./slips { Clues }
 import ./survey { Survey }
 import ./track { Frame }
+import ./visit { Visit }
 
 pub data Mistake { message: Text }
 

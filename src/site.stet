@@ -1,8 +1,9 @@
 // Ties the visits at one pocket to the contacts that are held with its parts.
 import ./contacts { Contacts }
-import ./occupancy { Occupancy, Visit }
+import ./occupancy { Occupancy }
 import ./pocket { Part, Pocket }
 import ./track { Frame, Grace, Span }
+import ./visit { Visit }
 
 pub type Site { pub readonly contacts: Contacts, pub readonly occupancy: Occupancy }
   claim @occupancy.pocket == @contacts.pocket.name

@@ -1,8 +1,8 @@
 // Adds up one pocket's visits, and writes its part of the report.
 import unicode
 import ./lengths { Lengths }
-import ./occupancy { Visit }
 import ./track { Frame, Grace }
+import ./visit { Visit }
 
 // How many rows to show of a list that may be long.
 pub type Top = Int where it >= 1, "has to be at least 1"

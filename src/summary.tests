@@ -1,6 +1,6 @@
-import ./occupancy { Ending }
 import ./route { Route }
 import ./track { Frame, Stay }
+import ./visit { Ending }
 
 fn by(gate: Str) -> Route { :through(first: gate, last: gate) }
 

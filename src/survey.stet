@@ -1,9 +1,9 @@
 // Follows every pocket through a run.
 import ./contacts { Contact }
-import ./occupancy { Visit }
 import ./pocket { Part, Pocket }
 import ./site { Site }
 import ./track { Frame, Grace, Span }
+import ./visit { Visit }
 import ./waitlist { Waitlist }
 
 pub type Survey {
