@@ -1,5 +1,6 @@
 // Follows all the molecules at one pocket, a frame at a time, and reports their visits.
 import ./absences { Absence, Absences }
+import ./displacement { Search, is_latest_newcomer }
 import ./track { Frame, Grace, Place, Span, Stay, Track }
 import ./visit { Visit }
 
@@ -108,19 +109,6 @@ spec fn Occupancy.has_moved(
   }
 }
 
-// Of the molecules that are inside on a visit that began after that frame, says that `named` came
-// last, or if it's none, that there isn't any.
-spec fn Occupancy.is_latest_newcomer(self, named: Text?, after: Frame) -> Bool {
-  (if named is some(other) {
-    @tracks.get(other) is some(:inside(stay)) and stay.began > after
-  })
-    and every name: Text {
-      if @tracks.get(name) is some(:inside(stay)) and stay.began > after {
-        named is some(other) and @stay(other) is some(newest) and newest.began >= stay.began
-      }
-    }
-}
-
 // Says that the visit ends as the absence that its molecule was in `before` said that it would.
 spec fn was_awaited(visit: Visit, before: Occupancy) -> Bool {
   before.absences.get(visit.molecule) is some(absence)
@@ -135,7 +123,7 @@ spec fn Occupancy.has_just_ended(self, before: Occupancy, frame: Frame, visit: V
   before.is_in_contact(visit.molecule)
     and visit.until == frame
     and visit.ending is :departed(_, displaced_by)
-    and @is_latest_newcomer(displaced_by, after: visit.stay.last_reached)
+    and is_latest_newcomer(@tracks, displaced_by, after: visit.stay.last_reached)
 }
 
 // Says that each visit that's been interrupted in this frame has the right displacer ready.
@@ -144,7 +132,7 @@ spec fn Occupancy.has_named_displacers(self, frame: Frame) -> Bool {
     if @absences.get(name) is some(absence)
         and absence.since == frame
         and @stay(name) is some(stay) {
-      @is_latest_newcomer(absence.displaced_by, after: stay.last_reached)
+      is_latest_newcomer(@tracks, absence.displaced_by, after: stay.last_reached)
     }
   }
 }
@@ -198,7 +186,7 @@ pub fn Occupancy.advance(edit self, span: Span, moves: Map<Text, Place>) -> List
   @touch_all(span.frame, moves)
   awaited = @end_absences(span)
   if not moves.any((_, place) => place is :outside) { return awaited }
-  just_ended = @begin_absences(span, moves)
+  just_ended = @leave_all(span, moves)
   if awaited.is_empty() { just_ended } else { awaited + just_ended }
 }
 
@@ -268,9 +256,9 @@ fn Occupancy.end_absences(edit self, span: Span) -> List<Visit> {
   visits
 }
 
-// Begins an absence for each molecule that has moved outside. If the span already makes that too
-// long, as it always does with no grace, the visit is returned and nothing is kept.
-fn Occupancy.begin_absences(edit self, span: Span, moves: Map<Text, Place>) -> List<Visit> {
+// Takes each molecule that has moved outside off the tracks, and keeps its absence. If the span
+// already makes that too long, as it always does with no grace, its departure is returned instead.
+fn Occupancy.leave_all(edit self, span: Span, moves: Map<Text, Place>) -> List<Visit> {
   proved require @latest_frame == span.frame
   proved require every name: Text {
     if moves.get(name) == :outside and @stay(name) is some(stay) { stay.last_reached < span.frame }
@@ -300,8 +288,7 @@ fn Occupancy.begin_absences(edit self, span: Span, moves: Map<Text, Place>) -> L
   }
 
   is_too_long = span.until - span.frame > span.grace
-  var newcomer: Arrival? = none, has_searched = false
-  var visits = List<Visit>()
+  var search = Search.not_made, visits = List<Visit>()
   for molecule, place in moves {
     invariant every name: Text {
       if moves.get(name) == :outside and (old self).is_in_contact(name) and not _rest.has(name) {
@@ -311,48 +298,37 @@ fn Occupancy.begin_absences(edit self, span: Span, moves: Map<Text, Place>) -> L
       }
     }
 
-    invariant if has_searched { (old self).is_newest(newcomer, moves) }
+    invariant search.is_right(old @tracks, moves)
     invariant every name: Text {
       if @absences.get(name) is some(absence)
           and absence.since == span.frame
           and absence.track.stay() is some(stay) {
-        has_searched and absence.displaced_by == displacer_after(stay.last_reached, newcomer)
+        search.has_named(absence.displaced_by, stay.last_reached)
       }
     }
 
     invariant every visit in visits {
-      has_searched
-        and visit.pocket == @pocket
+      visit.pocket == @pocket
         and (old self).stay(visit.molecule) == visit.stay
         and (old self).is_in_contact(visit.molecule)
         and moves.get(visit.molecule) == :outside
         and visit.until == span.frame
         and is_too_long
         and visit.ending is :departed(_, displaced_by)
-        and displaced_by == displacer_after(visit.stay.last_reached, newcomer)
+        and search.has_named(displaced_by, visit.stay.last_reached)
     }
 
     if place is not :outside { continue }
     followed = @tracks.swap_remove(molecule) else continue
     if is_too_long and not followed.is_visiting() { continue }
 
-    // The search goes through the whole pocket, so it's only made once, and only for a visitor.
-    if followed.is_visiting() and not has_searched {
-      newcomer = @newest_inside(moves)
-      has_searched = true
-    }
-
-    displaced_by = displacer(followed, newcomer)
+    displaced_by = search.displacer_of(followed, @tracks, moves)
     absence = Absence { since: span.frame, track: followed, displaced_by }
     if not is_too_long {
       @absences.add(molecule, absence)
     } else if departure(@pocket, molecule, absence) is some(visit) {
       visits.push(visit)
     }
-  }
-
-  prove every after: Frame {
-    if has_searched { @is_latest_newcomer(displacer_after(after, newcomer), after) }
   }
 
   visits.sort_by(visit => visit.molecule[..])
@@ -369,61 +345,6 @@ inline fn departure(pocket: Str, molecule: Str, take absence: Absence) -> Visit?
     until: absence.since,
     ending: :departed(exit: left.exit, displaced_by: absence.displaced_by),
   }
-}
-
-data Arrival { molecule: Text, began: Frame }
-
-// A molecule that came back to the inner contacts with the newcomer there wasn't pushed out by it.
-fn displacer(leaver: Track, newcomer: Arrival?) -> Text? {
-  newest = try newcomer
-  if newest.began > (try leaver.stay()).last_reached { newest.molecule } else { none }
-}
-
-spec fn displacer_after(last_reached: Frame, newcomer: Arrival?) -> Text? {
-  newest = try newcomer
-  if newest.began > last_reached { newest.molecule } else { none }
-}
-
-// Of the molecules that are at the inner contacts, and that `moves` doesn't take outside, says that
-// this one's visit began last, or if it's none, that there isn't any.
-spec fn Occupancy.is_newest(self, found: Arrival?, moves: Map<Text, Place>) -> Bool {
-  (if found is some(newest) {
-    @tracks.get(newest.molecule) is some(:inside(stay))
-      and stay.began == newest.began
-      and moves.get(newest.molecule) != :outside
-  })
-    and every name: Text {
-      if @tracks.get(name) is some(:inside(stay)) and moves.get(name) != :outside {
-        found is some(newest) and newest.began >= stay.began
-      }
-    }
-}
-
-// Of the molecules that stay at the inner contacts, finds the one whose visit began last. A tie
-// goes by name.
-fn Occupancy.newest_inside(self, moves: Map<Text, Place>) -> Arrival? {
-  claim @is_newest(result, moves)
-
-  var newest: Arrival? = none
-  for molecule, followed in @tracks {
-    invariant every name: Text {
-      if not _rest.has(name)
-          and @tracks.get(name) is some(:inside(stay))
-          and moves.get(name) != :outside {
-        newest is some(best) and best.began >= stay.began
-      }
-    }
-
-    :inside(stay) = followed else continue
-    if newest is some(best) and (-best.began, best.molecule[..]) < (-stay.began, molecule[..]) {
-      continue
-    }
-
-    if moves.get(molecule) is some(:outside) { continue }
-    newest = Arrival { molecule, began: stay.began }
-  }
-
-  newest
 }
 
 // Returns the visits that are still going on in a run that stops just before `until`.
