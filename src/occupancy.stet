@@ -1,15 +1,26 @@
 // Follows all the molecules at one pocket, a frame at a time, and reports their visits.
-import ./absences { Absence, Absences }
 import ./displacement { Search, is_latest_newcomer }
 import ./track { Frame, Grace, Place, Span, Stay, Track }
 import ./visit { Visit }
+import ./waitlist { Dated, Waitlist }
+
+// A molecule that has lost contact with the pocket, until it returns or its time is up.
+pub data Absence {
+  since: Frame,         // The first frame with no contact.
+  track: Track,         // As it was in the frame before that.
+  displaced_by: Text?,  // The newcomer to name, if this turns out to be a departure.
+}
+
+pub Absence is Dated {
+  fn date(self) -> Frame { @since }
+}
 
 // A molecule that's been away for longer than the grace is forgotten, so memory doesn't grow with
 // the length of the run.
 pub type Occupancy {
   pub readonly pocket: Text,
   tracks: Map<Text, Track> = Map(),  // Of the molecules that hold a contact.
-  pub readonly absences: Absences = Absences(),
+  pub readonly absences: Waitlist<Text, Absence> = Waitlist(),
   pub readonly latest_frame: Frame? = none,
 }
   claim every name: Text {
@@ -211,8 +222,9 @@ fn Occupancy.touch_all(edit self, frame: Frame, moves: Map<Text, Place>) {
   }
 }
 
-// `is_first` says that this is the run's first frame.
-fn Occupancy.touch(edit self, frame: Frame, molecule: Str, place: Place, is_first: Bool) {
+// `is_first` says that this is the run's first frame. The name is a Text, as the waitlist's keys
+// are, since a Str would be copied to look it up.
+fn Occupancy.touch(edit self, frame: Frame, molecule: Text, place: Place, is_first: Bool) {
   proved require @latest_frame == frame and place is not :outside
   claim @has_touched(old self, frame, molecule, place)
   claim every name: Text { name == molecule or @is_unchanged(old self, name) }
@@ -373,7 +385,7 @@ pub fn Occupancy.unfinished(self, until: Frame) -> List<Visit> {
   }
 
   // One that's absent might still have returned, but its stay is only known up to its last contact.
-  for molecule, absence in @absences.by_molecule {
+  for molecule, absence in @absences.by_key {
     invariant every name: Text {
       visits.count(visit => visit.molecule == name)
         == Int(@stay(name) is not none and not _rest.has(name))

@@ -13,7 +13,8 @@ pub type Survey {
   // the first frame, and after that just those whose contacts have changed, or that have an absence
   // to end.
   pending: List<Size>,
-  waitlist: Waitlist,  // When each site's oldest absence began.
+  // When each site's oldest absence began, by its position.
+  waitlist: Waitlist<Size, Frame>,
   pub readonly grace: Grace,
   pub readonly first_frame: Frame,
   // The frames before this one have been counted. Changes to contacts belong to this one, and have
@@ -279,7 +280,7 @@ fn Survey.add_overdue_sites(edit self, until: Frame) {
   claim identical(self, Survey { ..old self, pending: @pending, waitlist: @waitlist })
   claim every at, site in @sites { @pending.has(at) or site.is_within_grace(until, @grace) }
 
-  while @waitlist.remove_oldest(before: until - @grace) is some(position) {
+  while @waitlist.remove_oldest(before: until - @grace) is some((position, _)) {
     add_in_order(edit @pending, position)
   }
 }
@@ -341,7 +342,7 @@ fn Survey.count_pending(edit self, until: Frame, edit visits: List<Visit>) {
     prove identical(@sites[position], (old @sites)[position])
     spec before = @sites
     ended = @sites[position].count_frames(span)
-    @waitlist.set(position, @sites[position].occupancy.absences.earliest())
+    set_wait(edit @waitlist, position, @sites[position].occupancy.absences.earliest())
     prove every pocket: Text {
       every name: Text {
         count_visits(ended, pocket, name) == Int(
@@ -369,6 +370,15 @@ fn Survey.count_pending(edit self, until: Frame, edit visits: List<Visit>) {
 
   @pending.clear()
   @open_frame = until
+}
+
+// With none, it takes the site off the list.
+fn set_wait(edit waitlist: Waitlist<Size, Frame>, position: Size, since: Frame?) {
+  claim waitlist.get(position) == since and waitlist.differs_only_in(old waitlist, position)
+
+  if waitlist.get(position) == since { return }
+  _ = waitlist.remove(position)
+  if since is some(frame) { waitlist.add(position, frame) }
 }
 
 // Returns the visits that were going on in the last frame that was counted.
