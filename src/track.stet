@@ -69,28 +69,14 @@ pub spec fn is_next_stay(
 // Takes the molecule's place in a new frame, and returns the departure if that ends a visit. A move
 // outside can't be undone, so make it only once the absence is known to be too long to bridge.
 pub fn Track.move(edit self, frame: Frame, place: Place) -> Departure? {
-  // A visit begins on reaching the inner contacts, and in no other way.
-  claim if (old self).stay() is none {
-    if place is :inner {
-      @stay() is some(stay) and stay.began == frame and stay.rattles == 0
-    } else {
-      @stay() is none
-    }
-  }
-
-  // It goes on, as the same visit, for as long as the molecule holds any of the pocket's contacts.
-  claim if (old self).stay() is some(before) and place is not :outside {
-    @stay() is some(stay) and stay.began == before.began and stay.entry == before.entry
-  }
-
-  // It's reported when the molecule holds none, and then it's over.
+  // A visit is reported when the molecule holds none of the pocket's contacts, and then it's over.
   claim (result is not none) == ((old self).stay() is not none and place is :outside)
   claim if result is some(departure) { (old self).stay() == departure.stay }
   claim (self is :away) == (place is :outside)
   claim (self is :inside(_)) == (place is :inner)
 
-  // Nothing else changes a stay but coming to the inner contacts, which is what `last_reached` and
-  // `rattles` record.
+  // It begins on reaching the inner contacts, and in no other way. It then goes on as the same
+  // visit, and only a return to them changes it, which is what `last_reached` and `rattles` record.
   claim is_next_stay(
     (old self).stay(),
     @stay(),
