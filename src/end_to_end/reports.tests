@@ -1,8 +1,8 @@
 // What the summary and the CSV say of a run's visits.
 import server/scenarios { CommandResult, run_command, write_file }
 import ../main {
-  gated_trypsin, listed, one_pocket, pockets_report, run_logs, run_on, trypsin, warning_lines,
-  with_tool,
+  gated_trypsin, listed, never_visited, one_pocket, pockets_report, run_logs, run_on, trypsin,
+  warning_lines, with_tool,
 }
 import ../model
 import ../model_summary
@@ -12,6 +12,38 @@ const example: [(Str, [u8])] = embed "../../examples/"
 test "the README's example" with scenarios {
   with_tool(one_pocket, () => {
     for (name, contents) in example { write_file(name, contents) }
+    expect run_command("pockets.txt run1.log run2.log") == CommandResult {
+      stdout: """
+        Frames 0 to 200
+        Frames that restarts replaced: 21
+
+        Pocket S1: 3 visits, 2 departed, 1 unfinished
+
+          Stay, in frames        visits  shortest  median   mean  longest  rattles
+          whole visits                1       103   103.0  103.0      103        1
+          inside from the start       1        35    35.0   35.0       35        0
+          unfinished                  1        48    48.0   48.0       48        0
+
+          Route in   visits
+          (unknown)       1
+          57 > loop       1
+          loop            1
+
+          Route out  visits
+          99              1
+          loop            1
+
+          Displacement         frame
+          BEN1 displaced WAT7     35
+
+          Unfinished  began  frames so far
+          WAT9          153             48
+
+        """,
+    }
+
+    expect run_command("pockets.txt run1.log run2.log --only BEN --only NA --csv")
+      == listed(["S1,BEN1,departed,31,134,103,1,57 > loop,loop,"], [never_visited("NA")])
     expect run_command("pockets.txt run1.log run2.log --csv") == CommandResult {
       stdout: """
         pocket,molecule,status,began,left,frames,rattles,route_in,route_out,displaced_by
